@@ -1,0 +1,14 @@
+# Notes
+
+## Open questions about the spec
+- **Anagrams.** With one number for each character, no plain choice of positions separates `aa`, `ab` and `ba`. Here a position may count more than once in the sum. That's only done when no plain position helps.
+- **What a word is.** The spec doesn't say how a text is split. Here it depends on the keywords: see README.md.
+- **What a character is.** Here it's a byte, so `é` is two characters.
+
+## Rules that must always hold
+1. Every keyword has a slot of its own, which is its length plus the numbers of its characters at the chosen positions.
+2. Every keyword is accepted, and no other word ever is.
+3. A lookup makes at most one full string comparison.
+4. If the search runs out of effort, it names the keywords that it couldn't separate, and writes no table.
+5. A saved table answers just as the one that was built did. A damaged file is refused.
+6. A build never harms the keyword list, and never leaves half a table.
