@@ -1,0 +1,50 @@
+// Keywords, and the list that a user writes them in: one on each line.
+
+// A keyword has no spaces or control characters, so it can always appear as one word in a text.
+pub type Keyword = Text where not it.is_empty() and it.bytes.all(byte => is_visible(byte))
+
+fn is_visible(byte: u8) -> Bool { byte > ' ' and byte != 0x7F }
+
+pub type ListError = not_utf8(Int) | not_one_word(Int) | empty
+
+pub ListError is Shown {
+  fn text(self) -> LogLine {
+    match self {
+      :not_utf8(line) => "line {line} isn't UTF-8"
+      :not_one_word(line) => "line {line} has a space or a control character inside its keyword"
+      :empty => "there are no keywords"
+    }
+  }
+}
+
+pub const byte_order_mark = "\u{FEFF}"
+
+// Returns the keywords in sorted order, so that the order of the lines can't change the table.
+// Blank lines and repeats are skipped.
+pub fn parse_list(source: [u8]) -> List<Keyword> {
+  var keywords = List<Keyword>(), line_number = 0
+  for line in (source.strip_prefix(byte_order_mark) else source).split('\n') {
+    line_number += 1
+    word = line.trim().utf8() else fail ListError.not_utf8(line_number)
+    if word.is_empty() { continue }
+    keywords.push(Keyword.of(word) else fail ListError.not_one_word(line_number))
+  }
+
+  if keywords.is_empty() { fail ListError.empty }
+  keywords.sort()
+  keywords.dedup()
+  keywords
+}
+
+test "a list is sorted, without its blank lines, padding and repeats" {
+  expect parse_list("while\r\n\n  if\t\nwhile\n#define") == ["#define", "if", "while"]
+  expect parse_list("\u{FEFF}für\nIf\nif\n") == ["If", "für", "if"]
+}
+
+test "a bad list is refused" {
+  expect parse_list("if\n\nend if\n") fails :not_one_word(3)
+  expect parse_list([u8('a'), 0, 'b']) fails :not_one_word(1)
+  expect parse_list([u8('a'), 0x7F]) fails :not_one_word(1)
+  expect parse_list([u8('a'), '\n', 0xFF]) fails :not_utf8(2)
+  expect parse_list(" \n\n") fails :empty
+}
