@@ -1,0 +1,21 @@
+import ./hash { Position }
+
+// Adds the first character's number to the length. Only "f" and "i" have numbers.
+fn by_first_character() -> Hash {
+  var numbers = [u32(0); 256]
+  numbers['f'] = 1
+  numbers['i'] = 4
+  Hash { positions: [Position { offset: 0 }], numbers }
+}
+
+test "a word that only looks like a keyword isn't accepted" {
+  made = Table.new(by_first_character(), ["do", "for", "if"], 7) else panic("these don't collide")
+  expect made.slots == [none, none, "do", none, "for", none, "if"]
+  expect made.find("do") == 2 and made.find("for") == 4 and made.find("if") == 6
+  expect made.find(each("", "d", "da", "far", "form", "in", "iff", "If", "interface")) is none
+}
+
+test "there's no table if two keywords collide, or one doesn't fit" {
+  expect Table.new(by_first_character(), ["else", "for"], 9) is none
+  expect Table.new(by_first_character(), ["if"], 6) is none
+}
