@@ -1,0 +1,60 @@
+import ./samples { Spellings }
+
+fn chosen_for(keywords: [Keyword]) -> List<Position> {
+  var effort = Effort.new(100_000_000)
+  choose(keywords, edit effort)
+}
+
+// The plain version of "no two look alike", with sorted characters in place of fingerprints.
+fn tells_apart(keywords: [Keyword], positions: [Position]) -> Bool {
+  var seen = Set<(Int, List<u8>)>()
+  for keyword in keywords {
+    var characters = List<u8>()
+    for position in positions {
+      index = if position.offset < 0 { keyword.size + position.offset } else { position.offset }
+      if 0 <= index < keyword.size { characters.grow_by(position.weight, keyword[index]) }
+    }
+
+    seen.add((keyword.size, characters.sorted()))
+  }
+
+  seen.size == keywords.size
+}
+
+fn expect_all_needed_and_enough(keywords: [Keyword]) {
+  chosen = chosen_for(keywords)
+  expect tells_apart(keywords, chosen)
+  for index in 0..chosen.size {
+    expect not tells_apart(keywords, chosen[..index] + chosen[index + 1..])
+  }
+}
+
+test "no position is chosen if the lengths differ" {
+  expect chosen_for(["if", "for", "else"]).is_empty()
+}
+
+test "a position is counted from whichever end tells more" {
+  expect chosen_for(["ax", "bx", "ayx", "byx"]) == [Position { offset: 0 }]
+  expect chosen_for(["xa", "xb", "xya", "xyb"]) == [Position { offset: -1 }]
+}
+
+test "a difference deep inside long keywords is found" {
+  padding = "x".repeat(200)
+  expect chosen_for(["{padding}a{padding}", "{padding}b{padding}"]) == [Position { offset: 200 }]
+}
+
+test "anagrams make a position count twice" {
+  expect tells_apart(samples.binary(2), chosen_for(samples.binary(2)))
+  expect_all_needed_and_enough(samples.binary(each(1..=6)))
+}
+
+// Trying every set of plain positions shows that no fewer would do.
+test "real languages need few positions" {
+  expect chosen_for(samples.c()).size == 2
+  expect chosen_for(samples.python()).size == 2
+  expect chosen_for(samples.sql()).size == 4
+}
+
+test "the positions tell any list apart, and each is needed" (spellings: Spellings) {
+  expect_all_needed_and_enough(samples.list_of(spellings))
+}

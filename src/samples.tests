@@ -1,0 +1,24 @@
+// Keyword lists that several modules' tests use.
+import ./keywords { Keyword }
+
+const c_list: [u8] = embed "../samples/c.txt"
+const python_list: [u8] = embed "../samples/python.txt"
+const sql_list: [u8] = embed "../samples/sql.txt"
+
+pub fn c() -> List<Keyword> { keywords.parse_list(c_list) }
+pub fn python() -> List<Keyword> { keywords.parse_list(python_list) }
+pub fn sql() -> List<Keyword> { keywords.parse_list(sql_list) }
+
+// Short words of only three letters, so that generated lists are full of anagrams and prefixes.
+pub type Letter = a | b | c
+pub type Spelling = List<Letter> where 1 <= it.size <= 5
+pub type Spellings = List<Spelling> where it.size <= 24
+
+pub fn spell(spelling: Spelling) -> Keyword { spelling.map(letter => letter.name).join("") }
+
+pub fn list_of(spellings: Spellings) -> List<Keyword> { Set.of(spellings.map(spell)).keys() }
+
+// Every word of this length that's made of 0 and 1, which is as many anagrams as a list can have.
+pub fn binary(length: Size) -> List<Keyword> {
+  List.filled_by(1 << length, n => Keyword(n.to_radix(2, length)))
+}
