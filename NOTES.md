@@ -1,7 +1,7 @@
 # Notes
 
 ## Open questions about the spec
-- **Anagrams.** With one number for each character, no plain choice of positions separates `aa`, `ab` and `ba`. Here a position may count more than once in the sum. That's only done when no plain position helps.
+- **Anagrams.** With one number for each character, no plain choice of positions separates `aa`, `ab` and `ba`. Here a position may count more than once in the sum. That's done wherever it tells as much as a new position would.
 - **What a word is.** The spec doesn't say how a text is split. Here it depends on the keywords: see README.md.
 - **What a character is.** Here it's a byte, so `é` is two characters.
 

@@ -71,12 +71,15 @@ fn most_telling(keywords: [Keyword], chosen: [Position], edit effort: Effort) ->
   prints = keywords.map(keyword => fingerprint(keyword, chosen))
   var fewest = count_equal_pairs(prints, edit effort), best: Position? = none
 
-  // A plain position is preferred, but it can fail to help, by making other keywords anagrams of
-  // each other. Each pair rules out at most one weight in that way, so some weight always helps.
-  unused = offsets.filter(offset => chosen.all(position => position.offset != offset))
-  var candidates = unused.map(offset => Position { offset }), weight: Weight = 1
+  // Of two that do equally well, an offset that's already chosen wins, since it costs no new load.
+  candidates = offsets.sorted_by(offset => chosen.all(position => position.offset != offset))
+
+  // A position can fail to help, by making other keywords anagrams of each other. Each pair rules
+  // out at most one weight in that way, so some weight always helps.
+  var weight: Weight = 1
   loop {
-    for candidate in candidates {
+    for offset in candidates {
+      candidate = Position { offset, weight }
       with_it =
         List.filled_by(prints.size, i => prints[i] +% fingerprint_part(keywords[i], candidate))
       pairs = count_equal_pairs(with_it, edit effort)
@@ -84,7 +87,6 @@ fn most_telling(keywords: [Keyword], chosen: [Position], edit effort: Effort) ->
     }
 
     if best is not none { return best }
-    candidates = offsets.map(offset => Position { offset, weight })
     weight += 1
   }
 }

@@ -44,8 +44,14 @@ test "a difference deep inside long keywords is found" {
 }
 
 test "anagrams make a position count twice" {
-  expect tells_apart(samples.binary(2), chosen_for(samples.binary(2)))
-  expect_all_needed_and_enough(samples.binary(each(1..=6)))
+  expect chosen_for(["aa", "ab", "ba"])
+    == [Position { offset: 0 }, Position { offset: -1, weight: 2 }]
+}
+
+test "a list that's full of anagrams reads no character twice" {
+  length = each(1..=6)
+  expect_all_needed_and_enough(samples.binary(length))
+  expect chosen_for(samples.binary(length)).size == length
 }
 
 // Trying every set of plain positions shows that no fewer would do.
