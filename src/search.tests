@@ -1,0 +1,53 @@
+import ./samples { Spelling, Spellings }
+
+const ample = 300_000
+
+test "any list gets a table that agrees with the list" (
+  spellings: Spellings,
+  others: List<Spelling>,
+) {
+  list = samples.list_of(spellings)
+  built = build(list, ample)
+  expect Set.of(list.filter_map(keyword => built.find(keyword))).size == list.size
+  for other in others.map(samples.spell) {
+    expect (built.find(other) is not none) == list.has(other)
+  }
+}
+
+test "a list that's full of anagrams gets a table" {
+  expect build(samples.binary(5), 10 * ample).slots.count(held => held is not none) == 32
+}
+
+test "with no effort, the keywords of one length are named" {
+  _ = build(["do", "else", "for", "if", "int", "long", "while"], 0) catch unseparated {
+    expect unseparated.groups == [["do", "if"], ["else", "long"], ["for", "int"]]
+    return
+  }
+
+  expect false
+}
+
+test "keywords of different lengths take no effort" {
+  expect build(["if", "for"], 0).slots == [none, none, "if", "for"]
+}
+
+test "wherever the effort runs out, there's a whole table or some keywords are named" {
+  list = samples.c()
+  var tables = 0, sizes = Set<Int>()
+  for steps in 0..30_000 by 250 {
+    built = build(list, steps) catch unseparated {
+      named = unseparated.groups.flat_map(group => group)
+      expect named.size >= 2 and unseparated.groups.all(group => group.size >= 2)
+      expect Set.of(named).size == named.size and Set.of(list).has_all(Set.of(named))
+      expect tables == 0  // More effort never loses a table.
+      sizes.add(named.size)
+      continue
+    }
+
+    expect list.all(keyword => built.find(keyword) is not none)
+    tables += 1
+  }
+
+  // The names follow the search's progress, down to the last pair.
+  expect tables > 0 and sizes.size > 3 and sizes.has(2)
+}
