@@ -2,11 +2,15 @@
 
 must not panic
 
+import json { Json }
+
 pub type Weight = u32 where it >= 1
 
 // An offset of 0 is a word's first character and 1 is its second, while -1 is its last. The number
 // of the character there is counted `weight` times, which lets a sum tell "ab" from "ba".
 pub data Position { offset: Int, weight: Weight = 1 }
+
+pub Position is Json
 
 // Returns none if the word is too short to have this position.
 pub inline fn Position.character_in(self, word: [u8]) -> u8? {
@@ -42,6 +46,21 @@ spec fn term(position: Position, numbers: Numbers, word: [u8]) -> Int {
   } else {
     0
   }
+}
+
+// A character is a byte, so one that's only part of a UTF-8 character is named in hex, as 0xc3.
+pub fn name_of(character: u8) -> Text {
+  if '!' <= character <= '~' { "{Char(character)}" } else { "0x{character.hex(2)}" }
+}
+
+pub fn character_named(name: Str) -> u8? {
+  for code in 0..256 { if name_of(u8(code)) == name { return u8(code) } }
+  none
+}
+
+test "each character has a name of its own" (character: u8) {
+  expect character_named(name_of(character)) == character
+  expect name_of('a') == "a" and name_of(0xC3) == "0xc3" and character_named("ab") is none
 }
 
 test "a slot is the length plus the numbers at the positions that the word has" {
