@@ -54,7 +54,10 @@ pub fn name_of(character: u8) -> Text {
 }
 
 pub fn character_named(name: Str) -> u8? {
-  for code in 0..256 { if name_of(u8(code)) == name { return u8(code) } }
+  for code in 0..256 {
+    if name_of(u8(code)) == name { return u8(code) }
+  }
+
   none
 }
 
