@@ -2,8 +2,10 @@
 
 import cli
 import io
+import ./explain
 import ./keywords { Keyword }
 import ./search
+import ./table { Table }
 import ./table_file
 
 // A table is only saved once the search has succeeded, and nothing else is ever written.
@@ -16,6 +18,7 @@ claim never uses files except [files.read, io.save]
 // Builds a small collision-free table from a list of keywords.
 type Command =
   | build(list: cli.File, Build)  // search for a table, given one keyword on each line
+  | explain(table: cli.File)      // show why each position was chosen, and each keyword's sum
 
 data Build {
   out: cli.File,                 // where to write the table
@@ -46,6 +49,19 @@ fn read_list(file: cli.File) -> List<Keyword> {
   }
 }
 
+fn read_table(file: cli.File) -> Table {
+  source = read_whole(file)
+  table_file.decode(source) catch e {
+    fail Failure { exit: :bad_input, message: "{file.text()}: {e}" }
+  }
+}
+
+fn print(output: [u8]) {
+  io.with_stdout(add => add(output)) catch e {
+    fail Failure { exit: :write_failed, message: "the output is incomplete: {e.unquoted()}" }
+  }
+}
+
 fn build(list_file: cli.File, options: Build) {
   list = read_list(list_file)
   is_overwriting = io.is_same_file(list_file.path(), options.out.path()) catch e {
@@ -63,6 +79,8 @@ fn build(list_file: cli.File, options: Build) {
   io.save(options.out.path(), table_file.encode(built)) catch e {
     fail Failure { exit: :write_failed, message: e.unquoted() }
   }
+
+  print(explain.summary(built))
 }
 
 fn out_of_effort_message(unseparated: search.Unseparated) -> Text {
@@ -85,5 +103,9 @@ fn main() -> u8 {
 fn run(command: Command) {
   match command {
     :build(list, options) => build(list, options)
+    :explain(file) => {
+      saved = read_table(file)
+      print("{explain.summary(saved)}\n{explain.sums(saved)}")
+    }
   }
 }

@@ -17,7 +17,36 @@ test "build writes a table" with scenarios {
   with_tool(() => {
     expect run_command("build words -o table").exit_code == 0
     saved = table_file.decode(read_file("table") else panic("no table was written"))
-    expect saved.slots.filter_map(held => held).sorted() == ["do", "for", "if", "int"]
+    expect saved.keywords().sorted() == ["do", "for", "if", "int"]
+  })
+}
+
+test "build and explain tell the same story" with scenarios {
+  summary = """
+    2 keywords in 4 slots
+
+    A word's slot is just its length, since that tells every keyword apart.
+
+    """
+  sums = "Slot  Keyword  Sum\n   2  if       2\n   3  for      3\n"
+  with_tool(() => {
+    write_file("two", "for\nif\n")
+    expect run_command("build two -o table") == CommandResult { stdout: summary }
+    expect run_command("explain table") == CommandResult { stdout: "{summary}\n{sums}" }
+  })
+}
+
+test "a damaged table is refused" with scenarios {
+  with_tool(() => {
+    expect run_command("build words -o table").exit_code == 0
+    write_file(
+      "table",
+      (read_file("table") else panic("no table was written")).replace("for", "fur"),
+    )
+    expect run_command("explain table")
+      == refusal(2, "table: the table is damaged: its checksum is wrong")
+    expect run_command("explain words").stderr
+      .starts_with("kwtable: words: it isn't a keyword table")
   })
 }
 
@@ -66,6 +95,7 @@ test "whatever fails, the table is the old one or the new one" with scenarios {
 table Concurrent | arguments: Str {
   build_words    | "build words -o table"
   build_more     | "build more -o table"
+  explain        | "explain table"
 }
 
 test "two commands at once act as if one ran after the other" (

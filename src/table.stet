@@ -42,6 +42,9 @@ pub spec fn Table.holds_exactly(self, keywords: [Keyword]) -> Bool {
     })
 }
 
+// Returns the keywords in the order of their slots.
+pub fn Table.keywords(self) -> List<Keyword> { @slots.filter_map(held => held) }
+
 // Returns the word's slot if it's a keyword.
 pub inline fn Table.find(self, word: [u8]) -> Size? {
   claim (result is not none)

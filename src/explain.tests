@@ -1,0 +1,51 @@
+// This is made by hand, so that tuning the search doesn't change what's expected here.
+fn sample(chosen: List<Position>) -> Table {
+  var numbers = [u32(0); 256]
+  numbers['b'] = 1
+  Table.new(Hash { positions: chosen, numbers }, ["aa", "ab", "ba", "c"], 8)
+    else panic("these don't collide")
+}
+
+test "each position is explained by the keywords that need it" {
+  expect summary(sample([Position { offset: 1 }, Position { offset: -2, weight: 2 }])) == """
+    4 keywords in 8 slots
+
+    By length alone, 3 keywords look alike, such as "aa" and "ab".
+    So a word's slot is its length plus the numbers of these characters, if it has them:
+      the 2nd                      without it, "aa" and "ab" look alike
+      the 2nd from the end, twice  without it, "aa" and "ba" look alike
+
+    The numbers, with 0 for any other character:
+      a=0  b=1
+
+    """
+}
+
+test "a position that isn't needed is said not to be" {
+  chosen: List<Position> = [
+    Position { offset: 0 },
+    Position { offset: 1, weight: 2 },
+    Position { offset: 7 },
+  ]
+  expect summary(sample(chosen)).contains("the 8th         without it, no keywords look alike\n")
+}
+
+test "each keyword's sum is worked out" {
+  expect sums(sample([Position { offset: 1 }, Position { offset: -2, weight: 2 }])) == """
+    Slot  Keyword  Sum
+       1  c        1
+       2  aa       2 + 0 (a) + 2*0 (a)
+       3  ab       2 + 1 (b) + 2*0 (a)
+       4  ba       2 + 0 (a) + 2*1 (b)
+
+    """
+}
+
+test describe {
+  Position { offset: 0 }               => "the first"
+  Position { offset: -1, weight: 3 }   => "the last, 3 times"
+  Position { offset: 2 }               => "the 3rd"
+  Position { offset: 11 }              => "the 12th"
+  Position { offset: -21 }             => "the 21st from the end"
+  Position { offset: Int.max_value() } => "the 9223372036854775808th"
+}
