@@ -2,11 +2,13 @@
 
 import cli
 import io
+import ./classify { Counts }
 import ./explain
 import ./keywords { Keyword }
 import ./search
 import ./table { Table }
 import ./table_file
+import ./words { Splitter }
 
 // A table is only saved once the search has succeeded, and nothing else is ever written.
 claim before io.save(_, file, _) {
@@ -18,15 +20,22 @@ claim never uses files except [files.read, io.save]
 // Builds a small collision-free table from a list of keywords.
 type Command =
   | build(list: cli.File, Build)  // search for a table, given one keyword on each line
-  | explain(table: cli.File)      // show why each position was chosen, and each keyword's sum
+  | explain(table: cli.File)  // show why each position was chosen, and each keyword's sum
+  | classify(table: cli.File, Classify)  // say which words of a text are keywords
 
 data Build {
   out: cli.File,                 // where to write the table
   effort: Size = 1_000_000_000,  // how many steps the search may take
 }
 
+data Classify {
+  text: cli.FileOrDash?,  // the text, which is standard input by default
+  count: Bool,            // print how often each keyword occurs, in place of a line for each word
+}
+
 Command is cli.Cli
 Build is cli.Cli { out as "-o --out TABLE", effort as "--effort STEPS" }
+Classify is cli.Cli { text as "TEXT", count as "-c --count" }
 
 table Exit      | code: u8 {
   out_of_effort | 1
@@ -90,6 +99,44 @@ fn out_of_effort_message(unseparated: search.Unseparated) -> Text {
   message
 }
 
+// Passes on a text a piece at a time, so that it can be any size, or still be arriving.
+fn read_pieces(text: cli.FileOrDash?, handle: fn([u8]) fails Failure) {
+  {
+    var input = io.reader_or_stdin(text?.path())
+    mark = keywords.byte_order_mark
+    if input.fill(1) > 0 and input.buffered()[0] == mark[0] {
+      _ = input.fill(mark.size)
+      if input.buffered().starts_with(mark) { input.skip(mark.size) }
+    }
+
+    while input.fill(1) > 0 {
+      handle(input.buffered())
+      input.skip(input.buffered().size)
+    }
+  } catch io.Error(e) {
+    fail Failure { exit: :bad_input, message: e.unquoted() }
+  }
+}
+
+fn list_words(reserved: Table, text: cli.FileOrDash?) {
+  var splitter = Splitter.new(reserved.keywords()), output = List<u8>()
+  read_pieces(text, piece => {
+    splitter.feed(piece, word => classify.add_line(edit output, reserved, word))
+    print(output)
+    output.clear()
+  })
+
+  splitter.finish(word => classify.add_line(edit output, reserved, word))
+  print(output)
+}
+
+fn count_words(reserved: Table, text: cli.FileOrDash?) {
+  var splitter = Splitter.new(reserved.keywords()), counts = Counts.new(reserved)
+  read_pieces(text, piece => splitter.feed(piece, word => counts.add(reserved, word)))
+  splitter.finish(word => counts.add(reserved, word))
+  print(counts.report(reserved))
+}
+
 fn main() -> u8 {
   command = cli.read<Command>("kwtable") catch e { return cli.report(e) }
   run(command) catch failure {
@@ -106,6 +153,10 @@ fn run(command: Command) {
     :explain(file) => {
       saved = read_table(file)
       print("{explain.summary(saved)}\n{explain.sums(saved)}")
+    }
+    :classify(file, options) => {
+      saved = read_table(file)
+      if options.count { count_words(saved, options.text) } else { list_words(saved, options.text) }
     }
   }
 }

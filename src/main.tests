@@ -3,10 +3,12 @@ import server/scenarios {
   CommandResult, check_all_or_nothing, check_concurrent, read_file, run_command, write_file,
 }
 
-const words = "do\nfor\nif\nint\n"
+import ./samples { Spelling, Spellings }
+
+const word_list = "do\nfor\nif\nint\n"
 
 fn with_tool(scene: fn()) {
-  scenarios.run(main, autostart: false, files: [("words", words), ("more", "a\nb\n")], scene)
+  scenarios.run(main, autostart: false, files: [("words", word_list), ("more", "a\nb\n")], scene)
 }
 
 fn refusal(exit_code: u8, message: Str) -> CommandResult {
@@ -36,6 +38,38 @@ test "build and explain tell the same story" with scenarios {
   })
 }
 
+test "classify labels each word, or counts the keywords" with scenarios {
+  text = "\u{FEFF}if (in) for(int If; fur;)\r\nint"
+  lines =
+    "keyword\tif\nother\tin\nkeyword\tfor\nkeyword\tint\nother\tIf\nother\tfur\nkeyword\tint\n"
+  with_tool(() => {
+    write_file("text", text)
+    expect run_command("build words -o table").exit_code == 0
+    expect run_command("classify table text") == CommandResult { stdout: lines }
+    expect run_command("classify table -", input: text) == CommandResult { stdout: lines }
+    expect run_command("classify table") == CommandResult {}
+    expect run_command("classify table --count", input: text)
+      == CommandResult { stdout: "2\tint\n1\tfor\n1\tif\n4 keywords and 3 other words\n" }
+    expect run_command("classify table gone") == refusal(2, "gone: no such file or folder")
+  })
+}
+
+test "a saved table classifies as a look through the list does" (
+  first: Spelling,
+  rest: Spellings,
+  text: List<Spelling>,
+) with scenarios {
+  list = [samples.spell(first)] + rest.map(samples.spell)
+  spelled = text.map(samples.spell) + list
+  lines = spelled.map(word => if list.has(word) { "keyword\t{word}\n" } else { "other\t{word}\n" })
+  with_tool(() => {
+    write_file("list", list.join("\n"))
+    expect run_command("build list -o table --effort 300000").exit_code == 0
+    expect run_command("classify table", input: spelled.join(", "))
+      == CommandResult { stdout: lines.join("") }
+  })
+}
+
 test "a damaged table is refused" with scenarios {
   with_tool(() => {
     expect run_command("build words -o table").exit_code == 0
@@ -45,6 +79,7 @@ test "a damaged table is refused" with scenarios {
     )
     expect run_command("explain table")
       == refusal(2, "table: the table is damaged: its checksum is wrong")
+    expect run_command("classify table", input: "fur") == run_command("explain table")
     expect run_command("explain words").stderr
       .starts_with("kwtable: words: it isn't a keyword table")
   })
@@ -81,7 +116,7 @@ test "build refuses bad input" with scenarios {
     expect run_command("build words -o gone/table")
       == refusal(3, "gone/table: no such file or folder")
     expect run_command("build words -o ./words") == refusal(2, "--out is the keyword list")
-    expect read_file("words") == words
+    expect read_file("words") == word_list
   })
 }
 

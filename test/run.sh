@@ -26,6 +26,14 @@ test ! -e table
 expect_exit 0 "$PROGRAM" build words -o table
 expect_text table '"int"'
 
+printf 'if iff' | expect_exit 0 "$PROGRAM" classify table
+printf 'keyword\tif\nother\tiff\n' | diff - out
+
+code=0
+"$PROGRAM" classify table words > /dev/full 2> err || code=$?
+test "$code" = 3
+expect_text err 'the output is incomplete'
+
 ln -s words link
 expect_exit 2 "$PROGRAM" build words -o link
 expect_text err 'is the keyword list'
