@@ -5,6 +5,7 @@ import ./hash { Hash }
 import ./keywords { Keyword }
 import ./numbers { Assignment }
 import ./positions
+import ./shrink
 import ./table { Table }
 
 // The keywords of each group still shared a slot when the effort ran out.
@@ -22,10 +23,12 @@ pub fn build(keywords: [Keyword], steps: Size) -> Table fails Unseparated {
 
   // The numbers so far may be enough even if the effort runs out, so the slots decide.
   assignment.assign(assignment.characters(), edit effort) catch OutOfEffort(_) {}
-  hash = Hash { positions: chosen, numbers: assignment.numbers }
-  crowded = sharing_a_slot(keywords, hash)
+  crowded = sharing_a_slot(keywords, Hash { positions: chosen, numbers: assignment.numbers })
   if not crowded.is_empty() { fail Unseparated { groups: crowded } }
-  Table.new(hash, keywords, assignment.slot_count()) else panic("the keywords were separated")
+
+  smallest = shrink.shrink(keywords, assignment, edit effort)
+  hash = Hash { positions: chosen, numbers: smallest.numbers }
+  Table.new(hash, keywords, smallest.slot_count()) else panic("shrinking keeps the keywords apart")
 }
 
 fn sharing_a_slot(keywords: [Keyword], hash: Hash) -> List<List<Keyword>> {

@@ -18,6 +18,12 @@ test "a list that's full of anagrams gets a table" {
   expect build(samples.binary(5), 10 * ample).slots.count(held => held is not none) == 32
 }
 
+test "effort makes a table smaller, down to a keyword in every slot from 2 up" {
+  expect build(samples.c(), 30_000).slots.size == 38
+  expect build(samples.c(), 100_000_000).slots.size == 2 + 32
+  expect build(samples.python(), 100_000_000).slots.size == 2 + 35
+}
+
 test "with no effort, the keywords of one length are named" {
   _ = build(["do", "else", "for", "if", "int", "long", "while"], 0) catch unseparated {
     expect unseparated.groups == [["do", "if"], ["else", "long"], ["for", "int"]]
