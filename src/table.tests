@@ -15,6 +15,16 @@ test "a word that only looks like a keyword isn't accepted" {
   expect made.find(each("", "d", "da", "far", "form", "in", "iff", "If", "interface")) is none
 }
 
+test "a word with a keyword's slot, length and ends is still compared" {
+  made = Table.new(by_first_character(), ["false"], 7) else panic("it fits")
+  expect made.find("false") == 6 and made.find("fable") is none
+}
+
+test "an empty table accepts nothing" {
+  made = Table.new(by_first_character(), [], 0) else panic("it fits")
+  expect made.find(each("", "if")) is none
+}
+
 test "there's no table if two keywords collide, or one doesn't fit" {
   expect Table.new(by_first_character(), ["else", "for"], 9) is none
   expect Table.new(by_first_character(), ["if"], 6) is none
