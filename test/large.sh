@@ -1,0 +1,37 @@
+#!/bin/sh
+# Classifies millions of words against thousands of keywords, and compares the answers with awk's.
+set -eu
+export LC_ALL=C
+
+awk 'BEGIN {
+  srand(1)
+  for (i = 0; i < 20000; i++) {
+    word = ""
+    for (n = 2 + int(rand() * 9); n > 0; n--) word = word sprintf("%c", 97 + int(rand() * 26))
+    words[i] = word
+    if (i < 5000) print word > "list"
+  }
+  for (i = 0; i < 3000000; i++) printf "%s%s", words[int(rand() * 20000)], (i % 9 ? ", " : ";\n") > "text"
+}'
+
+# One word is much longer than the pieces that the text is read in.
+head -c 1000000 /dev/zero | tr '\0' x >> text
+
+"$PROGRAM" build list -o table > summary
+tr -cs 'a-z' '\n' < text \
+  | awk 'NR == FNR { listed[$0]; next } { print ($0 in listed ? "keyword" : "other") "\t" $0 }' list - \
+  > expected
+
+"$PROGRAM" classify table text | cmp - expected
+cat text | "$PROGRAM" classify table | cmp - expected
+
+"$PROGRAM" classify table text --count | sed '$d' | sort > counts
+awk '$1 == "keyword" { n[$2]++ } END { for (word in n) print n[word] "\t" word }' expected | sort | cmp - counts
+
+# A list that's too much for the default effort is given up on, and not searched for ever.
+code=0
+awk 'BEGIN { for (i = 0; i < 500000; i++) print "k" i }' > huge
+"$PROGRAM" build huge -o none 2> named || code=$?
+test "$code" = 1
+test ! -e none
+grep -q '^  k[0-9]* k[0-9]' named
