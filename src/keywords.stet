@@ -1,9 +1,9 @@
 // Keywords, and the list that a user writes them in: one on each line.
 
-// A keyword has no spaces or control characters, so it can always appear as one word in a text.
-pub type Keyword = Text where not it.is_empty() and it.bytes.all(byte => is_visible(byte))
+// A keyword has no spaces or control characters, so it's one word in a text, and safe to print.
+pub type Keyword = Text where not it.is_empty() and it.chars.all(character => is_visible(character))
 
-fn is_visible(byte: u8) -> Bool { byte > ' ' and byte != 0x7F }
+fn is_visible(character: Char) -> Bool { character != ' ' and not character.is_unsafe_to_print() }
 
 pub type ListError = not_utf8(Int) | not_one_word(Int) | empty
 
@@ -45,6 +45,7 @@ test "a bad list is refused" {
   expect parse_list("if\n\nend if\n") fails :not_one_word(3)
   expect parse_list([u8('a'), 0, 'b']) fails :not_one_word(1)
   expect parse_list([u8('a'), 0x7F]) fails :not_one_word(1)
+  expect parse_list(each("a\u{9B}2J", "a\u{202E}b")) fails :not_one_word(1)
   expect parse_list([u8('a'), '\n', 0xFF]) fails :not_utf8(2)
   expect parse_list(" \n\n") fails :empty
 }
