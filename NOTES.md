@@ -12,3 +12,11 @@
 4. If the search runs out of effort, it names the keywords that it couldn't separate, and writes no table.
 5. A saved table answers just as the one that was built did. A damaged file is refused.
 6. A build never harms the keyword list, and never leaves half a table.
+
+## Other rules
+- A list is UTF-8. Blank lines, the space around a keyword and repeats are ignored, and there are no comments, since `#define` can be a keyword.
+- A list is refused if it has no keywords, or one with a space or a control character inside it.
+- The same keywords and effort always give the same table, whatever the order of the lines.
+- A build that runs out of effort leaves any older table as it was.
+- A byte-order mark at the start of a list or a text is skipped. A text doesn't have to be UTF-8.
+- `--count` leaves out the keywords that don't occur, and lists the commonest first, with ties in byte order.
