@@ -1,6 +1,9 @@
 // The two reports on a text's words: a line for each word, or a count for each keyword.
 
+import ./lookup { Lookup }
 import ./table { Table }
+import ./window { Place, Places, Window }
+import ./words { Alphabet, Cutter, Piece }
 
 pub inline fn add_line(edit output: List<u8>, reserved: Table, word: [u8]) {
   claim output == old output + label_for(reserved, word) + word + ['\n']
@@ -15,26 +18,74 @@ spec fn label_for(reserved: Table, word: [u8]) -> [u8] {
   if is_keyword { "keyword\t".bytes } else { "other\t".bytes }
 }
 
-pub type Counts { by_slot: List<Int>, others: Int = 0 }
+pub type Classifier { reserved: Table, alphabet: Alphabet, lookup: Lookup }
 
-pub fn Counts.new(reserved: Table) -> Counts {
-  Counts { by_slot: List.filled(reserved.slots.size, 0) }
+pub fn Classifier.new(take reserved: Table) -> Classifier {
+  prepared = Lookup.new(reserved)
+  Classifier { alphabet: Alphabet.new(prepared.keywords), lookup: prepared, reserved }
 }
 
-pub inline fn Counts.add(edit self, reserved: Table, word: [u8]) {
-  if reserved.find(word) is some(slot) { @by_slot[slot] += 1 } else { @others += 1 }
+pub fn Classifier.cutter(self) -> Cutter { Cutter.new(@alphabet, @lookup.longest) }
+
+// The memory that classifying works in. It's large, so use it for many pieces.
+pub type Workspace { window: Window, candidates: Places, scratch: lookup.Scratch }
+
+pub fn Workspace.new() -> Workspace {
+  Workspace { window: Window.new(), candidates: Places.new(), scratch: lookup.Scratch.new() }
+}
+
+// Loads the piece's window that starts `at`, and calls `visit` as `Lookup.find_short` does, for at
+// least the keywords in it.
+inline fn Classifier.search(
+  self,
+  piece: Piece,
+  at: Size,
+  edit space: Workspace,
+  visit: fn(Place, Size, Bool),
+) {
+  space.window.load(@alphabet, piece, at)
+  space.candidates.list<12>(space.window.starts[..space.window.block_count])
+  @lookup.find_short(space.window, space.candidates, edit space.scratch, visit)
+  if @lookup.longest < lookup.row_size { return }
+  space.scratch.each_long(space.candidates, start => {
+    rest = piece.text[at + start..].first_items(@lookup.longest + 1)
+    word = rest[..rest.find_where(byte => not @alphabet.has(byte)) else rest.size]
+    if @reserved.find(word) is some(slot) { visit(start, @lookup.number_in(slot), true) }
+  })
+}
+
+pub type Counts {
+  by_number: List<Int>,  // for each keyword, and then a 0
+  words: Int = 0,
+}
+
+pub fn Counts.new(classifier: Classifier) -> Counts {
+  Counts { by_number: List.filled(classifier.lookup.keywords.size + 1, 0) }
+}
+
+// Counts the words that start in the piece.
+pub fn Counts.add(edit self, classifier: Classifier, piece: Piece, edit space: Workspace) {
+  for at in piece.start..piece.end by window.max_size {
+    edit by_number = @by_number[..]
+    classifier.search(piece, at, edit space, (_, number, is_found) => {
+      by_number[number] += Int(is_found)
+    })
+
+    @words += space.window.word_count()
+  }
 }
 
 // Lists the keywords that were seen, with the commonest first, and then the totals.
-pub fn Counts.report(self, reserved: Table) -> Text {
+pub fn Counts.report(self, classifier: Classifier) -> Text {
   var seen = List<(Int, Str)>()
-  for slot, held in reserved.slots {
-    if held is some(keyword) and @by_slot[slot] > 0 { seen.push((@by_slot[slot], keyword)) }
+  for number, keyword in classifier.lookup.keywords {
+    if @by_number[number] > 0 { seen.push((@by_number[number], keyword)) }
   }
 
   seen.sort_by(((count, keyword)) => (-count, keyword))
   var report = ""
   for (count, keyword) in seen { report.add("{count}\t{keyword}\n") }
-  report.add("{@by_slot.sum().with_noun("keyword")} and {@others.with_noun("other word")}\n")
+  found = @by_number.sum()
+  report.add("{found.with_noun("keyword")} and {(@words - found).with_noun("other word")}\n")
   report
 }

@@ -2,7 +2,7 @@
 
 import cli
 import io
-import ./classify { Counts }
+import ./classify { Classifier, Counts, Workspace }
 import ./explain
 import ./keywords { Keyword }
 import ./search
@@ -130,11 +130,14 @@ fn list_words(reserved: Table, text: cli.FileOrDash?) {
   print(output)
 }
 
-fn count_words(reserved: Table, text: cli.FileOrDash?) {
-  var splitter = Splitter.new(reserved.keywords()), counts = Counts.new(reserved)
-  read_pieces(text, piece => splitter.feed(piece, word => counts.add(reserved, word)))
-  splitter.finish(word => counts.add(reserved, word))
-  print(counts.report(reserved))
+fn count_words(classifier: Classifier, text: cli.FileOrDash?) {
+  var cutter = classifier.cutter(), counts = Counts.new(classifier), space = Workspace.new()
+  read_pieces(
+    text,
+    arrived => cutter.feed(arrived, piece => counts.add(classifier, piece, edit space)),
+  )
+  cutter.finish(piece => counts.add(classifier, piece, edit space))
+  print(counts.report(classifier))
 }
 
 fn main() -> u8 {
@@ -156,7 +159,11 @@ fn run(command: Command) {
     }
     :classify(file, options) => {
       saved = read_table(file)
-      if options.count { count_words(saved, options.text) } else { list_words(saved, options.text) }
+      if options.count {
+        count_words(Classifier.new(saved), options.text)
+      } else {
+        list_words(saved, options.text)
+      }
     }
   }
 }

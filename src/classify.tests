@@ -1,0 +1,104 @@
+import sim
+import ./hash { Hash, Position }
+import ./keywords { Keyword }
+import ./samples
+import ./search
+
+type ArrivalSize = Int where 1 <= it <= 200
+
+// The plain version splits a byte at a time, and looks through the list.
+fn plain_split(list: [Keyword], text: [u8]) -> List<List<u8>> {
+  extra = Set.of(list.flat_map(keyword => copy keyword.bytes))
+  var found: List<List<u8>> = [[]]
+  for byte in text {
+    if byte is 'a'..='z' | 'A'..='Z' | '0'..='9' | '_' | 128..=255 or extra.has(byte) {
+      found[found.size - 1].push(byte)
+    } else {
+      found.push([])
+    }
+  }
+
+  found.filter(word => not word.is_empty())
+}
+
+// Classifies the text as it would arrive in parts of this size.
+fn expect_plain_answers(reserved: Table, text: [u8], arrival_size: Size) {
+  classifier = Classifier.new(reserved)
+  var cutter = classifier.cutter(), counts = Counts.new(classifier), space = Workspace.new()
+  for arrived in text.chunks(arrival_size) {
+    cutter.feed(arrived, piece => counts.add(classifier, piece, edit space))
+  }
+
+  cutter.finish(piece => counts.add(classifier, piece, edit space))
+
+  list = reserved.keywords()
+  split = plain_split(list, text)
+  expect counts.words == split.size
+  expect counts.by_number == list.map(keyword => split.count(word => word == keyword.bytes)) + [0]
+}
+
+fn table_for(list: [Keyword]) -> Table { search.build(Set.of(list).keys(), 2_000_000) }
+
+const source_code: [u8] = embed "lookup.stet"
+
+test "real source code is classified as the plain version does" {
+  commonest = plain_split([], source_code).filter_map(word => Keyword.of(try word.utf8()))
+  list = each(samples.c(), samples.python(), commonest.first_items(300).list())
+  expect_plain_answers(table_for(list), source_code, each(1000, source_code.size))
+}
+
+test "so is any text" (list: List<Keyword>, runs: List<(u8, u8)>, arrival_size: ArrivalSize) {
+  some_keywords = list.first_items(6)
+  var text = List<u8>()
+  for (byte, count) in runs {
+    text.grow_by(Int(count) % 20, byte)
+    if some_keywords.get(count % 8) is some(keyword) { text.extend(keyword) }
+  }
+
+  expect_plain_answers(table_for(some_keywords), text, arrival_size)
+}
+
+// The keywords differ from one word in a letter or two, so they need many positions, and the text
+// has many words that they almost match.
+test "so are near misses, of any length" (length: ArrivalSize, arrival_size: ArrivalSize) {
+  base = "m".repeat(1 + length % 40)
+  list = List.filled_by(1 + Sim.below(20), _ => near(base))
+  text = List.filled_by(60, _ => sim.one_of([near(base), sim.one_of(list), near(sim.one_of(list))]))
+  expect_plain_answers(table_for(list), text.join(sim.one_of([" ", "\0", "\n\n"])), arrival_size)
+}
+
+fn near(word: Str) -> Keyword {
+  at = Sim.below(word.size)
+  Keyword("{word[..at]}{sim.one_of(["a", "b", "ab", "-"])}{word[at + 1..]}")
+}
+
+test "a keyword may lie anywhere across the end of a block or a window" {
+  length = each(1, 4, 31, 32, 33, 70)
+  keyword = Keyword("k".repeat(length))
+  reserved = table_for([keyword])
+  for edge in [window.block_size, window.max_size] {
+    for before in [0, 1, 2, 3, length - 1, length, length + 1] {
+      text = " ".repeat(max(edge - before, 0)) + keyword
+      for ending in ["", "k", " k"] { expect_plain_answers(reserved, text + ending, 5000) }
+    }
+  }
+}
+
+test "a window may be full of words, or lie inside one" {
+  reserved = table_for(["a", "xx"])
+  expect_plain_answers(reserved, each("a ", "a b ", "x").repeat(window.max_size + 1), 20_000)
+}
+
+test "a table from elsewhere may have positions and numbers that a search never gives" {
+  var numbers = [u32.max_value(); 256]
+  numbers['a'] = 0
+  numbers['b'] = 1
+  var positions = List.filled_by(80, i => Position { offset: i - 40 })
+  positions.extend([Position { offset: 1, weight: 3 }, Position { offset: Int.min_value() }])
+  positions.push(Position { offset: 4, weight: u32.max_value() })
+  reserved = Table.new(Hash { positions, numbers }, ["a", "ab", "ba", "bbaaaab"], 30)
+    else panic("these don't collide")
+  expect_plain_answers(reserved, "a b ab ba aa z az bbaaaab bbaabab zzzzzzz", 100)
+}
+
+test "an empty table has no keywords" { expect_plain_answers(search.build([], 0), "if x", 100) }

@@ -1,0 +1,131 @@
+// A few thousand bytes of a text, in the form that vector code works on: a bit for each byte says
+// where the words are, and every byte between them is a newline.
+
+import ./words { Alphabet, Piece }
+
+pub const block_size = 64
+
+// A window is small, so that each pass over it finds it in the processor's nearest cache.
+pub const max_blocks = 64
+pub const max_size = max_blocks * block_size
+
+// No keyword has a control character, so this is never part of a word.
+pub const separator = u8('\n')
+
+// An index into a window, or just beyond it.
+pub type Place = u16 where it <= max_size
+
+pub type BlockCount = Int where 0 <= it <= max_blocks
+pub type Block = [u8; block_size]
+
+// Bit k of mask b is about the byte at `b * block_size + k`.
+pub type Masks = [u64; max_blocks + 1]
+
+pub type Window {
+  // One block more than the window's own, so that a word near the end can be read whole.
+  pub readonly bytes: [u8; max_size + block_size] = [separator; max_size + block_size],
+  pub readonly block_count: BlockCount = 0,
+  pub readonly starts: Masks = [0; max_blocks + 1],   // the first byte of each word
+  pub readonly follows: Masks = [0; max_blocks + 1],  // its other bytes, and the separator after it
+}
+
+pub fn Window.new() -> Window { Window {} }
+
+// Loads as much of the piece as fits, from `at` on.
+pub simd fn Window.load(edit self, alphabet: Alphabet, piece: Piece, at: Size) {
+  require piece.start <= at < piece.end
+
+  size = min(piece.end - at, max_size)
+  block_count = size.ceil_div(block_size)
+  text = piece.text[at..]
+  whole_blocks = min(text.size / block_size, block_count + 1)
+  var previous = u64(Int(at > 0 and alphabet.has(piece.text[at - 1])))
+  var block: Block = [separator; block_size]
+  for index in 0..whole_blocks {
+    for k in 0..block_size { block[k] = text[index * block_size + k] }
+    previous = @load_block(index, block, alphabet.matches(block), previous)
+  }
+
+  if whole_blocks <= block_count {
+    var last: Block = [separator; block_size]
+    rest = text[whole_blocks * block_size..]
+    last[..rest.size].copy_from(rest)
+    _ = @load_block(whole_blocks, last, alphabet.matches(last), previous)
+  }
+
+  own = u64.max_value() >> (block_count * block_size - size)
+  @starts[block_count - 1] &= own
+  @follows[block_count - 1] &= own
+  @block_count = block_count
+}
+
+// `previous` is 1 if the block before ended in a word, and the result says the same of this one.
+inline fn Window.load_block(
+  edit self,
+  index: BlockCount,
+  block: Block,
+  matches: Block,
+  previous: u64,
+) -> u64 {
+  var in_word = u64(0)
+  for k in 0..block_size {
+    in_word |= if matches[k] != 0 { u64(1) << k } else { 0 }
+  }
+
+  for k in 0..block_size {
+    @bytes[index * block_size + k] = if matches[k] != 0 { block[k] } else { separator }
+  }
+
+  follows = (in_word <<% 1) | previous
+  @follows[index] = follows
+  @starts[index] = in_word & ~follows
+  in_word >> (block_size - 1)
+}
+
+pub simd fn Window.word_count(self) -> Int {
+  @starts[..@block_count].sum(mask => mask.count_ones())
+}
+
+// There's a separator after each word.
+pub const max_words = max_size / 2
+
+// Where some of a window's words start.
+pub type Places {
+  items: [Place; max_words + block_size] = [0; max_words + block_size],
+  size: Int where 0 <= it <= max_words = 0,
+}
+
+pub fn Places.new() -> Places { Places {} }
+
+pub inline fn Places.all(self) -> [Place] {
+  claim result.size <= max_words
+
+  @items[..@size]
+}
+
+// Lists the set bits of the masks. A loop over each mask's bits would mispredict its last branch,
+// so this always writes `usual` places, and lets the next mask's overwrite those that weren't real.
+pub simd fn Places.list<usual>(edit self, masks: [u64]) {
+  require masks.size <= max_blocks
+
+  var size = 0
+  for index, bits in masks {
+    var mask = bits
+    edit places = @items[size..size + block_size]
+    size += mask.count_ones()
+    for k in 0..usual { places[k] = take_place(index, edit mask) }
+    var done = usual
+    while mask != 0 {
+      for k in 0..4 { places[done + k] = take_place(index, edit mask) }
+      done += 4
+    }
+  }
+
+  @size = size
+}
+
+inline fn take_place(block: Int, edit mask: u64) -> Place {
+  place = block * block_size + mask.trailing_zeros()
+  mask &= mask -% 1
+  Place(place)
+}
