@@ -1,6 +1,7 @@
 // The two reports on a text's words: a line for each word, or a count for each keyword.
 
 import ./lookup { Lookup }
+import ./sieve { Sieve }
 import ./table { Table }
 import ./window { Place, Places, Window }
 import ./words { Alphabet, Cutter, Piece }
@@ -18,11 +19,12 @@ spec fn label_for(reserved: Table, word: [u8]) -> [u8] {
   if is_keyword { "keyword\t".bytes } else { "other\t".bytes }
 }
 
-pub type Classifier { reserved: Table, alphabet: Alphabet, lookup: Lookup }
+pub type Classifier { reserved: Table, alphabet: Alphabet, sieve: Sieve, lookup: Lookup }
 
 pub fn Classifier.new(take reserved: Table) -> Classifier {
   prepared = Lookup.new(reserved)
-  Classifier { alphabet: Alphabet.new(prepared.keywords), lookup: prepared, reserved }
+  alphabet = Alphabet.new(prepared.keywords)
+  Classifier { reserved, alphabet, sieve: Sieve.new(prepared.keywords), lookup: prepared }
 }
 
 pub fn Classifier.cutter(self) -> Cutter { Cutter.new(@alphabet, @lookup.longest) }
@@ -44,7 +46,7 @@ inline fn Classifier.search(
   visit: fn(Place, Size, Bool),
 ) {
   space.window.load(@alphabet, piece, at)
-  space.candidates.list<12>(space.window.starts[..space.window.block_count])
+  @sieve.sift(space.window, edit space.candidates)
   @lookup.find_short(space.window, space.candidates, edit space.scratch, visit)
   if @lookup.longest < lookup.row_size { return }
   space.scratch.each_long(space.candidates, start => {

@@ -82,9 +82,9 @@ inline fn Window.load_block(
   in_word >> (block_size - 1)
 }
 
-pub simd fn Window.word_count(self) -> Int {
-  @starts[..@block_count].sum(mask => mask.count_ones())
-}
+pub fn Window.word_count(self) -> Int { count_bits(@starts[..@block_count]) }
+
+simd fn count_bits(masks: [u64]) -> Int { masks.sum(mask => mask.count_ones()) }
 
 // There's a separator after each word.
 pub const max_words = max_size / 2
@@ -103,9 +103,19 @@ pub inline fn Places.all(self) -> [Place] {
   @items[..@size]
 }
 
-// Lists the set bits of the masks. A loop over each mask's bits would mispredict its last branch,
-// so this always writes `usual` places, and lets the next mask's overwrite those that weren't real.
-pub simd fn Places.list<usual>(edit self, masks: [u64]) {
+// Lists the set bits of the masks.
+pub fn Places.list(edit self, masks: [u64]) {
+  match 2 * count_bits(masks) / max(masks.size, 1) {
+    0..=2 => @list_by<3>(masks)
+    3..=5 => @list_by<5>(masks)
+    6..=9 => @list_by<8>(masks)
+    else => @list_by<10>(masks)
+  }
+}
+
+// A loop over each mask's bits would mispredict its last branch. So this always writes as many
+// places as a mask usually has, and the next mask's overwrite those that weren't real.
+simd fn Places.list_by<usual>(edit self, masks: [u64]) {
   require masks.size <= max_blocks
 
   var size = 0
