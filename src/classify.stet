@@ -1,23 +1,11 @@
 // The two reports on a text's words: a line for each word, or a count for each keyword.
 
+import ./lines { Lines }
 import ./lookup { Lookup }
 import ./sieve { Sieve }
 import ./table { Table }
-import ./window { Place, Places, Window }
+import ./window { Masks, Place, Places, Window, block_size }
 import ./words { Alphabet, Cutter, Piece }
-
-pub inline fn add_line(edit output: List<u8>, reserved: Table, word: [u8]) {
-  claim output == old output + label_for(reserved, word) + word + ['\n']
-
-  if reserved.find(word) is none { output.extend("other\t") } else { output.extend("keyword\t") }
-  output.extend(word)
-  output.push('\n')
-}
-
-spec fn label_for(reserved: Table, word: [u8]) -> [u8] {
-  is_keyword = any held in reserved.slots { held is some(keyword) and keyword.bytes == word }
-  if is_keyword { "keyword\t".bytes } else { "other\t".bytes }
-}
 
 pub type Classifier { reserved: Table, alphabet: Alphabet, sieve: Sieve, lookup: Lookup }
 
@@ -54,6 +42,18 @@ inline fn Classifier.search(
     word = rest[..rest.find_where(byte => not @alphabet.has(byte)) else rest.size]
     if @reserved.find(word) is some(slot) { visit(start, @lookup.number_in(slot), true) }
   })
+}
+
+// Adds the piece's share of the lines. A line that the piece ends in is finished by the next.
+pub fn Classifier.label(self, piece: Piece, edit space: Workspace, edit output: Lines) {
+  for at in piece.start..piece.end by window.max_size {
+    var keywords: Masks = [0; window.max_blocks + 1]
+    @search(piece, at, edit space, (start, _, is_found) => {
+      keywords[start / block_size] |= u64(Int(is_found)) << (start % block_size)
+    })
+
+    output.add(space.window, keywords)
+  }
 }
 
 pub type Counts {

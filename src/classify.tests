@@ -21,18 +21,33 @@ fn plain_split(list: [Keyword], text: [u8]) -> List<List<u8>> {
   found.filter(word => not word.is_empty())
 }
 
+fn plain_lines(list: [Keyword], text: [u8]) -> List<u8> {
+  listed = Set.of(list.map(keyword => copy keyword.bytes))
+  plain_split(list, text).flat_map(word => {
+    concat([if listed.has(word) { "keyword\t" } else { "other\t" }, word, "\n"])
+  })
+}
+
 // Classifies the text as it would arrive in parts of this size.
-fn expect_plain_answers(reserved: Table, text: [u8], arrival_size: Size) {
+fn classify_all(reserved: Table, text: [u8], arrival_size: Size) -> (List<u8>, Counts) {
   classifier = Classifier.new(reserved)
-  var cutter = classifier.cutter(), counts = Counts.new(classifier), space = Workspace.new()
-  for arrived in text.chunks(arrival_size) {
-    cutter.feed(arrived, piece => counts.add(classifier, piece, edit space))
+  var cutter = classifier.cutter(), space = Workspace.new()
+  var output = Lines.new(), counts = Counts.new(classifier)
+  for arrived in text.chunks(arrival_size).list() + ["\n".bytes] {
+    cutter.feed(arrived, piece => {
+      classifier.label(piece, edit space, edit output)
+      counts.add(classifier, piece, edit space)
+    })
   }
 
-  cutter.finish(piece => counts.add(classifier, piece, edit space))
+  (output.bytes(), counts)
+}
 
+fn expect_plain_answers(reserved: Table, text: [u8], arrival_size: Size) {
+  (output, counts) = classify_all(reserved, text, arrival_size)
   list = reserved.keywords()
   split = plain_split(list, text)
+  expect output == plain_lines(list, text)
   expect counts.words == split.size
   expect counts.by_number == list.map(keyword => split.count(word => word == keyword.bytes)) + [0]
 }
@@ -51,7 +66,7 @@ test "so is any text" (list: List<Keyword>, runs: List<(u8, u8)>, arrival_size: 
   some_keywords = list.first_items(6)
   var text = List<u8>()
   for (byte, count) in runs {
-    text.grow_by(Int(count) % 20, byte)
+    text.grow_by(1 + Int(count) % 20, byte)
     if some_keywords.get(count % 8) is some(keyword) { text.extend(keyword) }
   }
 
@@ -70,6 +85,55 @@ test "so are near misses, of any length" (length: ArrivalSize, arrival_size: Arr
 fn near(word: Str) -> Keyword {
   at = Sim.below(word.size)
   Keyword("{word[..at]}{sim.one_of(["a", "b", "ab", "-"])}{word[at + 1..]}")
+}
+
+test "punctuation is part of a word only if a keyword has it" {
+  text = "if(a-b_2)\{ für;font-size }"
+  expect classify_all(table_for(["if"]), text, each(1, 5, 99)).0
+    == "keyword\tif\nother\ta\nother\tb_2\nother\tfür\nother\tfont\nother\tsize\n".bytes
+  expect classify_all(table_for(["font-size"]), text, 99).0
+    == "other\tif\nother\ta-b_2\nother\tfür\nkeyword\tfont-size\n".bytes
+}
+
+test "every byte is treated as the plain version treats it" {
+  text = List.filled_by(512, i => if i % 2 == 0 { u8(i / 2) } else { ' ' })
+  expect_plain_answers(table_for([each("if", "#!~")]), text, each(1, 200))
+}
+
+test "a word may start and end anywhere in a block or a piece" {
+  ending = each("", " ", " y")
+  for gap in [0, 1, 63, 64, 65] {
+    for length in [1, 63, 64, 65, 128, 129] {
+      text = " ".repeat(gap) + "x".repeat(length) + ending
+      for size in [1, 64, 65, 200] { expect_plain_answers(table_for([]), text, size) }
+    }
+  }
+}
+
+// Each arrangement of eight bytes is tried, both after a word's byte and after a space.
+test "every pattern of words and keywords makes the right lines" {
+  before = each("       a", "        ")
+  var text = ""
+  for code in 0..Int(3).pow(8) {
+    text.add(before)
+    for digit in code.to_radix(3, 8).bytes { text.push(" ab"[digit - '0']) }
+  }
+
+  list = List.filled_by(8, n => Keyword("b".repeat(n + 1)))
+  expect classify_all(table_for(list), text, text.size).0 == plain_lines(list, text)
+}
+
+test "a text may be cut into two pieces anywhere" {
+  text = "a b if, x iff(do) if\n"
+  list: List<Keyword> = ["b", "do", "if"]
+  classifier = Classifier.new(table_for(list))
+  var space = Workspace.new()
+  for cut in 0..=text.size {
+    var output = Lines.new()
+    classifier.label(Piece { text, start: 0, end: cut }, edit space, edit output)
+    classifier.label(Piece { text, start: cut, end: text.size }, edit space, edit output)
+    expect output.bytes() == plain_lines(list, text)
+  }
 }
 
 test "a keyword may lie anywhere across the end of a block or a window" {

@@ -130,11 +130,11 @@ pub inline fn Lookup.find_short(
 
 simd fn Group.pick(self, text: Window, words: Places, edit scratch: Scratch) {
   for i, start in words.all() {
-    word = bytes_at<row_size>(text, start)
+    word = text.bytes_at<row_size>(start)
     separators = masks.bitmask_x32(k => word[k] == separator)
     size = separators.trailing_zeros()
-    low = shuffle(bytes_at<half_size>(text, start), @indexes[size][0])
-    high = shuffle(bytes_at<half_size>(text, Int(start) + half_size), @indexes[size][1])
+    low = shuffle(text.bytes_at<half_size>(start), @indexes[size][0])
+    high = shuffle(text.bytes_at<half_size>(Int(start) + half_size), @indexes[size][1])
     for k in 0..half_size { scratch.picked[group_size * i + k] = low[k] | high[k] }
     scratch.separators[i] = separators
   }
@@ -180,7 +180,7 @@ simd fn Lookup.compare(
     if separators == 0 { continue }
     number = Int(@numbers[scratch.sums[i]])
     keyword = @rows[number]
-    word = bytes_at<row_size>(text, start)
+    word = text.bytes_at<row_size>(start)
     through_separator = separators ^ (separators - 1)
     visit(start, number, masks.bitmask_x32(k => word[k] == keyword[k]) == through_separator)
   }
@@ -194,9 +194,3 @@ pub inline fn Scratch.each_long(self, words: Places, visit: fn(Place)) {
 }
 
 pub fn Lookup.number_in(self, slot: Size) -> Size { @numbers[slot] }
-
-inline fn bytes_at<size>(text: Window, start: Int) -> [u8; size] {
-  var bytes = [u8(0); size]
-  for k in 0..size { bytes[k] = text.bytes[start + k] }
-  bytes
-}

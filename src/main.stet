@@ -5,10 +5,11 @@ import io
 import ./classify { Classifier, Counts, Workspace }
 import ./explain
 import ./keywords { Keyword }
+import ./lines { Lines }
 import ./search
 import ./table { Table }
 import ./table_file
-import ./words { Splitter }
+import ./words { Piece }
 
 // A table is only saved once the search has succeeded, and nothing else is ever written.
 claim before io.save(_, file, _) {
@@ -100,7 +101,7 @@ fn out_of_effort_message(unseparated: search.Unseparated) -> Text {
 }
 
 // Passes on a text a piece at a time, so that it can be any size, or still be arriving.
-fn read_pieces(text: cli.FileOrDash?, handle: fn([u8]) fails Failure) {
+fn read_pieces(classifier: Classifier, text: cli.FileOrDash?, handle: fn(Piece) fails Failure) {
   {
     var input = io.reader_or_stdin(text?.path())
     mark = keywords.byte_order_mark
@@ -109,34 +110,30 @@ fn read_pieces(text: cli.FileOrDash?, handle: fn([u8]) fails Failure) {
       if input.buffered().starts_with(mark) { input.skip(mark.size) }
     }
 
+    var cutter = classifier.cutter()
     while input.fill(1) > 0 {
-      handle(input.buffered())
+      cutter.feed(input.buffered(), handle)
       input.skip(input.buffered().size)
     }
+
+    cutter.finish(handle)
   } catch io.Error(e) {
     fail Failure { exit: :bad_input, message: e.unquoted() }
   }
 }
 
-fn list_words(reserved: Table, text: cli.FileOrDash?) {
-  var splitter = Splitter.new(reserved.keywords()), output = List<u8>()
-  read_pieces(text, piece => {
-    splitter.feed(piece, word => classify.add_line(edit output, reserved, word))
-    print(output)
+fn list_words(classifier: Classifier, text: cli.FileOrDash?) {
+  var space = Workspace.new(), output = Lines.new()
+  read_pieces(classifier, text, piece => {
+    classifier.label(piece, edit space, edit output)
+    print(output.bytes())
     output.clear()
   })
-
-  splitter.finish(word => classify.add_line(edit output, reserved, word))
-  print(output)
 }
 
 fn count_words(classifier: Classifier, text: cli.FileOrDash?) {
-  var cutter = classifier.cutter(), counts = Counts.new(classifier), space = Workspace.new()
-  read_pieces(
-    text,
-    arrived => cutter.feed(arrived, piece => counts.add(classifier, piece, edit space)),
-  )
-  cutter.finish(piece => counts.add(classifier, piece, edit space))
+  var space = Workspace.new(), counts = Counts.new(classifier)
+  read_pieces(classifier, text, piece => counts.add(classifier, piece, edit space))
   print(counts.report(classifier))
 }
 
@@ -158,11 +155,11 @@ fn run(command: Command) {
       print("{explain.summary(saved)}\n{explain.sums(saved)}")
     }
     :classify(file, options) => {
-      saved = read_table(file)
+      classifier = Classifier.new(read_table(file))
       if options.count {
-        count_words(Classifier.new(saved), options.text)
+        count_words(classifier, options.text)
       } else {
-        list_words(saved, options.text)
+        list_words(classifier, options.text)
       }
     }
   }

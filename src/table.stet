@@ -3,19 +3,7 @@
 import ./hash { Hash }
 import ./keywords { Keyword }
 
-pub type Table {
-  pub readonly hash: Hash,
-  pub readonly slots: List<Keyword?>,
-
-  // Each slot's keyword's tag, or 0, and then a 0 that stands for all the sums beyond the table.
-  // This turns most other words away with a single branch, which the processor can predict.
-  tags: List<u32>,
-}
-  claim @tags.size == @slots.size + 1
-  claim every slot, held in @slots {
-    if held is some(keyword) { @tags[slot] == tag_of(keyword) }
-  }
-
+pub type Table { pub readonly hash: Hash, pub readonly slots: List<Keyword?> }
   // Each keyword is in the slot that its sum gives, so it can't be in two, or share one.
   claim every slot, held in @slots {
     if held is some(keyword) { @hash.slot_of(keyword) == slot }
@@ -35,17 +23,15 @@ pub fn Table.new(take hash: Hash, keywords: [Keyword], slot_count: Size) -> Tabl
   }
 
   var slots = List<Keyword?>.filled(slot_count, none)
-  var tags = List.filled(slot_count + 1, u32(0))
   for keyword in keywords {
     sum = hash.slot_of(keyword)
     if sum >= slots.size { return none }
     slot = Int(sum)
     if slots[slot] is not none { return none }
     slots[slot] = keyword
-    tags[slot] = tag_of(keyword)
   }
 
-  Table { hash, slots, tags }
+  Table { hash, slots }
 }
 
 pub spec fn Table.holds_exactly(self, keywords: [Keyword]) -> Bool {
@@ -67,15 +53,10 @@ pub inline fn Table.find(self, word: [u8]) -> Size? {
   claim never panics
   claim never allocates
 
-  slot = Size(min(@hash.slot_of(word), @slots.size))
-  if @tags[slot] != tag_of(word) or slot == @slots.size { return none }
+  sum = @hash.slot_of(word)
+  if sum >= @slots.size { return none }
+  slot = Size(sum)
   if @slots[slot] is some(keyword) and is_same_word(keyword, word) { slot } else { none }
-}
-
-// Packs a word's first and last characters with the low bits of its length.
-inline fn tag_of(word: [u8]) -> u32 {
-  if word.is_empty() { return 0 }
-  (u32.wrap(word.size) <<% 16) | (u32(word[0]) << 8) | u32(word[word.size - 1])
 }
 
 // The one full string comparison of a lookup. The claim on `find` counts only calls of this

@@ -82,6 +82,12 @@ inline fn Window.load_block(
   in_word >> (block_size - 1)
 }
 
+pub inline fn Window.bytes_at<size>(self, start: Int) -> [u8; size] {
+  var bytes = [u8(0); size]
+  for k in 0..size { bytes[k] = @bytes[start + k] }
+  bytes
+}
+
 pub fn Window.word_count(self) -> Int { count_bits(@starts[..@block_count]) }
 
 simd fn count_bits(masks: [u64]) -> Int { masks.sum(mask => mask.count_ones()) }

@@ -1,11 +1,9 @@
-// Splits a text into words as it arrives.
+// Says what a word is, and cuts a text into pieces as it arrives.
 //
 // A word is a longest run of letters, digits, underscores and bytes that aren't ASCII, and of any
 // other character that's in a keyword. So if "font-size" is a keyword, "font-sizes" is one word.
 
 import ./keywords { Keyword }
-
-const block_size = 64
 
 // The characters that a word can have.
 pub type Alphabet {
@@ -72,71 +70,3 @@ pub fn Cutter.feed<E>(edit self, arrived: [u8], handle: fn(Piece) fails E) {
 }
 
 pub fn Cutter.finish<E>(edit self, handle: fn(Piece) fails E) { @feed("\n", handle) }
-
-pub type Splitter {
-  alphabet: Alphabet,
-  unfinished: List<u8> = [],  // the word that the last piece ended in
-  edges: List<Size> = [],     // scratch space
-}
-
-pub fn Splitter.new(keywords: [Keyword]) -> Splitter {
-  Splitter { alphabet: Alphabet.new(keywords) }
-}
-
-// Visits each word that ends in this piece of the text.
-pub inline fn Splitter.feed(edit self, piece: [u8], visit: fn([u8])) {
-  find_edges(piece, @alphabet, not @unfinished.is_empty(), edit @edges)
-  var next = 0
-  if not @unfinished.is_empty() {
-    @unfinished.extend(piece[..@edges.first() else piece.size])
-    if @edges.is_empty() { return }
-    @finish(visit)
-    next = 1
-  }
-
-  while next + 1 < @edges.size {
-    visit(piece[@edges[next]..@edges[next + 1]])
-    next += 2
-  }
-
-  if @edges.get(next) is some(start) { @unfinished.extend(piece[start..]) }
-}
-
-// Visits the word that the text ended in, if there is one.
-pub inline fn Splitter.finish(edit self, visit: fn([u8])) {
-  if not @unfinished.is_empty() { visit(@unfinished) }
-  @unfinished.clear()
-}
-
-// Lists each index at which a word starts or has just ended. It works on a bit for each byte, since
-// a loop over the bytes would mispredict a branch at nearly every edge.
-simd fn find_edges(text: [u8], alphabet: Alphabet, starts_in_word: Bool, edit edges: List<Size>) {
-  edges.clear()
-  var previous = u64(Int(starts_in_word)), block = [u8(0); block_size]
-  for start in 0..text.size by block_size {
-    size = min(block_size, text.size - start)
-    if size == block_size {
-      block.copy_from(text[start..start + block_size])
-    } else {
-      block[..size].copy_from(text[start..])
-    }
-
-    in_word = word_bits(alphabet.matches(block))
-    var changes =
-      (in_word ^ ((in_word <<% 1) | previous)) & (u64.max_value() >> (block_size - size))
-    previous = in_word >> (block_size - 1)
-    while changes != 0 {
-      edges.push(start + changes.trailing_zeros())
-      changes &= changes - 1
-    }
-  }
-}
-
-inline fn word_bits(matches: [u8; block_size]) -> u64 {
-  var bits = u64(0)
-  for k in 0..block_size {
-    bits |= if matches[k] != 0 { u64(1) << k } else { 0 }
-  }
-
-  bits
-}
