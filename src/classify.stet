@@ -15,6 +15,8 @@ pub fn Classifier.new(take reserved: Table) -> Classifier {
   Classifier { reserved, alphabet, sieve: Sieve.new(prepared.keywords), lookup: prepared }
 }
 
+pub fn Classifier.longest_keyword(self) -> Size { @lookup.longest }
+
 pub fn Classifier.cutter(self) -> Cutter { Cutter.new(@alphabet, @lookup.longest) }
 
 // The memory that classifying works in. It's large, so use it for many pieces.
@@ -75,6 +77,11 @@ pub fn Counts.add(edit self, classifier: Classifier, piece: Piece, edit space: W
 
     @words += space.window.word_count()
   }
+}
+
+pub fn Counts.merge(edit self, other: Counts) {
+  for number, count in other.by_number { @by_number[number] += count }
+  @words += other.words
 }
 
 // Lists the keywords that were seen, with the commonest first, and then the totals.

@@ -33,11 +33,9 @@ fn classify_all(reserved: Table, text: [u8], arrival_size: Size) -> (List<u8>, C
   classifier = Classifier.new(reserved)
   var cutter = classifier.cutter(), space = Workspace.new()
   var output = Lines.new(), counts = Counts.new(classifier)
-  for arrived in text.chunks(arrival_size).list() + ["\n".bytes] {
-    cutter.feed(arrived, piece => {
-      classifier.label(piece, edit space, edit output)
-      counts.add(classifier, piece, edit space)
-    })
+  for piece in text.chunks(arrival_size).map(arrived => cutter.feed(arrived)) + [cutter.finish()] {
+    classifier.label(piece.borrow(), edit space, edit output)
+    counts.add(classifier, piece.borrow(), edit space)
   }
 
   (output.bytes(), counts)

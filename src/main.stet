@@ -1,15 +1,15 @@
-// The command line. This is the only module that reads or writes anything.
+// The command line. This is the only module that writes anything.
 
 import cli
 import io
-import ./classify { Classifier, Counts, Workspace }
+import ./classify { Classifier }
 import ./explain
+import ./input
 import ./keywords { Keyword }
-import ./lines { Lines }
 import ./search
+import ./spread
 import ./table { Table }
 import ./table_file
-import ./words { Piece }
 
 // A table is only saved once the search has succeeded, and nothing else is ever written.
 claim before io.save(_, file, _) {
@@ -43,6 +43,9 @@ table Exit      | code: u8 {
   bad_input     | 2
   write_failed  | 3
 }
+
+// A piece of a file and its lines fit in a core's own cache.
+const piece_size = 64 * 1024
 
 data Failure { exit: Exit, message: Text }
 
@@ -100,41 +103,17 @@ fn out_of_effort_message(unseparated: search.Unseparated) -> Text {
   message
 }
 
-// Passes on a text a piece at a time, so that it can be any size, or still be arriving.
-fn read_pieces(classifier: Classifier, text: cli.FileOrDash?, handle: fn(Piece) fails Failure) {
+fn classify_text(classifier: Classifier, options: Classify) {
   {
-    var input = io.reader_or_stdin(text?.path())
-    mark = keywords.byte_order_mark
-    if input.fill(1) > 0 and input.buffered()[0] == mark[0] {
-      _ = input.fill(mark.size)
-      if input.buffered().starts_with(mark) { input.skip(mark.size) }
+    text = input.open(options.text?.path(), classifier, piece_size)
+    if options.count {
+      print(spread.count(classifier, text).report(classifier))
+    } else {
+      spread.label(classifier, text, print)
     }
-
-    var cutter = classifier.cutter()
-    while input.fill(1) > 0 {
-      cutter.feed(input.buffered(), handle)
-      input.skip(input.buffered().size)
-    }
-
-    cutter.finish(handle)
   } catch io.Error(e) {
     fail Failure { exit: :bad_input, message: e.unquoted() }
   }
-}
-
-fn list_words(classifier: Classifier, text: cli.FileOrDash?) {
-  var space = Workspace.new(), output = Lines.new()
-  read_pieces(classifier, text, piece => {
-    classifier.label(piece, edit space, edit output)
-    print(output.bytes())
-    output.clear()
-  })
-}
-
-fn count_words(classifier: Classifier, text: cli.FileOrDash?) {
-  var space = Workspace.new(), counts = Counts.new(classifier)
-  read_pieces(classifier, text, piece => counts.add(classifier, piece, edit space))
-  print(counts.report(classifier))
 }
 
 fn main() -> u8 {
@@ -154,13 +133,6 @@ fn run(command: Command) {
       saved = read_table(file)
       print("{explain.summary(saved)}\n{explain.sums(saved)}")
     }
-    :classify(file, options) => {
-      classifier = Classifier.new(read_table(file))
-      if options.count {
-        count_words(classifier, options.text)
-      } else {
-        list_words(classifier, options.text)
-      }
-    }
+    :classify(file, options) => classify_text(Classifier.new(read_table(file)), options)
   }
 }

@@ -46,6 +46,10 @@ pub inline fn Alphabet.matches(self, block: [u8; 64]) -> [u8; 64] {
 // longer than any keyword. The last piece of a text ends with an extra newline.
 pub data Piece { text: [u8], start: Size, end: Size } where start <= end <= text.size
 
+pub data OwnedPiece { text: List<u8> = [], start: Size = 0, end: Size = 0 }
+
+pub fn OwnedPiece.borrow(self) -> Piece { Piece { text: @text, start: @start, end: @end } }
+
 // Cuts a text into pieces as it arrives.
 pub type Cutter {
   alphabet: Alphabet,
@@ -59,14 +63,14 @@ pub fn Cutter.new(alphabet: Alphabet, longest_keyword: Size) -> Cutter {
   Cutter { alphabet, longest: longest_keyword }
 }
 
-// Passes on all that has arrived, apart from an unfinished word that may yet be a keyword.
-pub fn Cutter.feed<E>(edit self, arrived: [u8], handle: fn(Piece) fails E) {
-  @held.extend(arrived)
-  tail = @held[1..].last_items(@longest + 1)
+// Returns all that has arrived, apart from an unfinished word that may yet be a keyword.
+pub fn Cutter.feed(edit self, arrived: [u8]) -> OwnedPiece {
+  text = concat([@held[..], arrived])
+  tail = text[1..].last_items(@longest + 1)
   unfinished = tail.size - 1 - (tail.find_last_where(byte => not @alphabet.has(byte)) else -1)
-  end = if unfinished > @longest { @held.size } else { @held.size - unfinished }
-  handle(Piece { text: @held, start: 1, end })
-  @held.remove_range(0, end - 1)
+  end = if unfinished > @longest { text.size } else { text.size - unfinished }
+  @held = text[end - 1..]
+  OwnedPiece { text, start: 1, end }
 }
 
-pub fn Cutter.finish<E>(edit self, handle: fn(Piece) fails E) { @feed("\n", handle) }
+pub fn Cutter.finish(edit self) -> OwnedPiece { @feed("\n") }

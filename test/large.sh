@@ -24,9 +24,22 @@ tr -cs 'a-z' '\n' < text \
 
 "$PROGRAM" classify table text | cmp - expected
 cat text | "$PROGRAM" classify table | cmp - expected
+STET_CORES=1 "$PROGRAM" classify table < text | cmp - expected
 
 "$PROGRAM" classify table text --count | sed '$d' | sort > counts
 awk '$1 == "keyword" { n[$2]++ } END { for (word in n) print n[word] "\t" word }' expected | sort | cmp - counts
+
+cat text | "$PROGRAM" classify table --count | sed '$d' | sort | cmp - counts
+
+# Every core stops if the output can't be written.
+code=0
+"$PROGRAM" classify table text > /dev/full 2> err || code=$?
+test "$code" = 3
+
+# The lines come out while a long text is still arriving.
+mkfifo seen
+{ cat text; echo ' last_word'; cat seen; } | "$PROGRAM" classify table \
+  | { grep -q last_word; : > seen; }
 
 # A list that's too much for the default effort is given up on, and not searched for ever.
 code=0

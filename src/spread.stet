@@ -1,0 +1,164 @@
+// Spreads the pieces of a text over the cores.
+
+import cores
+import io
+import tasks
+import ./classify { Classifier, Counts, Workspace }
+import ./input { Input, LargeFile, Stream }
+import ./lines { Lines }
+import ./words { OwnedPiece, Piece }
+
+// Passes the text's lines to `print`, in order.
+pub fn label<E: Copy>(
+  classifier: Classifier,
+  take text: Input,
+  print: concurrent fn([u8]) fails E | io.Error,
+) {
+  match take text {
+    :large_file(file) => label_file(classifier, file, print)
+    :stream(stream) => {
+      _ = fold_stream(
+        stream,
+        0,
+        piece => {
+          var space = Workspace.new(), output = Lines.new()
+          classifier.label(piece, edit space, edit output)
+          output
+        },
+        (edit _, take output) => print(output.bytes()),
+      )
+    }
+  }
+}
+
+pub fn count(classifier: Classifier, take text: Input) -> Counts {
+  match take text {
+    :large_file(file) => count_file(classifier, file)
+    :stream(stream) => fold_stream(
+      stream,
+      Counts.new(classifier),
+      piece => {
+        var space = Workspace.new(), counts = Counts.new(classifier)
+        counts.add(classifier, piece, edit space)
+        counts
+      },
+      (edit total, take counts) => total.merge(counts),
+    )
+  }
+}
+
+// Starts other cores only once the stream has turned out to be long.
+inline fn fold_stream<S: Owned, R: Copy + Owned, E: Copy>(
+  take stream: Stream,
+  take total: S,
+  work: concurrent fn(Piece) -> R,
+  add: concurrent fn(edit S, take R) fails E | io.Error,
+) -> S {
+  for _ in 0..input.few_pieces {
+    piece = stream.next() else return total
+    add(edit total, work(piece.borrow()))
+  }
+
+  cores.fold_stream(stream, Stream.next, :in_order, total, piece => work(piece.borrow()), add).0
+}
+
+// A large file isn't left to `cores.fold`, so that each core can keep its memory from piece to
+// piece. That's quicker, and takes half as much of it.
+type Dealer { piece_count: Size, dealt: Size = 0 }
+
+fn Dealer.deal(edit self) -> Size? {
+  if @dealt == @piece_count { return none }
+  @dealt += 1
+  @dealt - 1
+}
+
+locked port Pieces = Dealer { deal }
+
+fn count_file(classifier: Classifier, file: LargeFile) -> Counts {
+  with Pieces = Dealer { piece_count: file.piece_count() } {
+    shares = cores.map(List.filled(cores.count(), 0), _ => {
+      var space = Workspace.new(), piece = OwnedPiece {}, counts = Counts.new(classifier)
+      while Pieces.deal() is some(number) {
+        file.read(number, edit piece)
+        counts.add(classifier, piece.borrow(), edit space)
+      }
+
+      counts
+    })
+
+    var total = Counts.new(classifier)
+    for share in shares { total.merge(share) }
+    total
+  }
+}
+
+// Lines that are made before their turn wait here, and the core that prints the piece before them
+// prints them too. So a core only waits if every output buffer is in use.
+type Queue {
+  dealer: Dealer,
+  printed: Size = 0,
+  spares: List<Lines>,
+  early: List<Lines?>,  // at the piece's number, modulo the number of buffers
+}
+
+type Job = piece(Size, Lines) | finished
+
+const has_job = tasks.Notify.new()
+
+fn Queue.new(piece_count: Size, buffer_count: Size) -> Queue {
+  Queue {
+    dealer: Dealer { piece_count },
+    spares: List.filled(buffer_count, Lines.new()),
+    early: List<Lines?>.filled(buffer_count, none),
+  }
+}
+
+// Returns none if there's no buffer to spare yet.
+fn Queue.next_job(edit self) -> Job? {
+  if @spares.is_empty() { return none }
+  number = @dealer.deal() else return :finished
+  :piece(number, try @spares.pop())
+}
+
+// Gives the lines back if it's their turn to be printed.
+fn Queue.hand_in(edit self, number: Size, take output: Lines) -> Lines? {
+  if number == @printed { return output }
+  @early[number % @early.size] = output
+  none
+}
+
+// Takes the lines that were just printed, and returns the next piece's if they're ready.
+fn Queue.after_printing(edit self, take output: Lines) -> Lines? {
+  output.clear()
+  @spares.push(output)
+  @printed += 1
+  if @printed == @dealer.piece_count { has_job.wake_all() } else { has_job.wake_one() }
+  @early[@printed % @early.size].take()
+}
+
+locked port Printing = Queue { next_job, hand_in, after_printing }
+
+fn label_file<E: Copy>(
+  classifier: Classifier,
+  file: LargeFile,
+  print: concurrent fn([u8]) fails E | io.Error,
+) {
+  core_count = cores.count()
+  with Printing = Queue.new(file.piece_count(), core_count + core_count / 2) {
+    cores.each(core_count, _ => {
+      var space = Workspace.new(), piece = OwnedPiece {}
+      loop {
+        // The wait is only canceled once another core has failed.
+        :ok(:piece(number, spare)) = has_job.wait_for_item(() => Printing.next_job()) else break
+        var output = spare
+        file.read(number, edit piece)
+        classifier.label(piece.borrow(), edit space, edit output)
+        var due = Printing.hand_in(number, output)
+        while due.take() is some(ready) {
+          print(ready.bytes())
+          due = Printing.after_printing(ready)
+        }
+      }
+    })
+  }
+}

@@ -1,0 +1,101 @@
+import sim
+import system { FakeDisk, FakeStdin, FakeStdout }
+import ./keywords { Keyword }
+import ./search
+
+type PieceSize = Int where 1 <= it <= 12
+type Word = keyword | other | long_keyword | longer
+
+const long_keyword: Keyword = Keyword("k".repeat(33))
+
+fn spell(word: Word) -> Text {
+  match word {
+    :keyword => "if"
+    :other => "iff"
+    :long_keyword => long_keyword
+    :longer => "{long_keyword}k"
+  }
+}
+
+with Fs, Disk, FileInfo, FileControl = FakeDisk.new(), Stdin = FakeStdin.new("")
+
+locked type Printed { bytes: List<u8> = [] }
+
+port Printer {
+  print(bytes: [u8])
+  printed() -> List<u8>
+}
+
+Printed is Printer {
+  fn print(edit self, bytes: [u8]) { @bytes.extend(bytes) }
+  fn printed(self) -> List<u8> { @bytes }
+}
+
+fn lines_of(classifier: Classifier, take text: Input) -> List<u8> {
+  with Printer = Printed {} {
+    label(classifier, text, bytes => Printer.print(bytes))
+    Printer.printed()
+  }
+}
+
+fn classifier_for(list: [Keyword]) -> Classifier { Classifier.new(search.build(list, 0)) }
+
+test "the cores print a large file's lines in order, and count each word once" (
+  more: List<Word>,
+  piece_size: PieceSize,
+  has_long_keyword: Bool,
+  has_mark: Bool,
+  ends_in_word: Bool,
+) {
+  list: List<Keyword> = if has_long_keyword { ["if", long_keyword] } else { ["if"] }
+  spelled = (Word.all.list() + more.first_items(8) + Word.all).map(spell)
+  text = (if has_mark { "\u{FEFF}" } else { "" })
+    + spelled.join(" ")
+    + (if ends_in_word { "" } else { ";" })
+  Fs.files["text"] = text.bytes
+  classifier = classifier_for(list)
+  lines = spelled.map(word => if list.has(word) { "keyword\t{word}\n" } else { "other\t{word}\n" })
+  found = spelled.count(word => list.has(word))
+  totals = "{found} keywords and {spelled.size - found} other words\n"
+  simulate(only: [], () => {
+    expect input.open("text", classifier, piece_size) is :large_file(_)
+    expect lines_of(classifier, input.open("text", classifier, piece_size)) == lines.join("").bytes
+    counts = count(classifier, input.open("text", classifier, piece_size))
+    expect counts.report(classifier).ends_with(totals)
+  })
+}
+
+fn arrive_slowly() {
+  for second in 1..=3 * input.few_pieces { Stdin.after(1s * second, "f {second} i") }
+}
+
+test "so they do for a long stream" {
+  classifier = classifier_for(["if"])
+  arrive_slowly()
+  var lines = "other\tf\nother\t1\n"
+  for second in 2..=3 * input.few_pieces { lines.add("keyword\tif\nother\t{second}\n") }
+  simulate(only: [], () => {
+    expect lines_of(classifier, input.open(none, classifier, 4)) == "{lines}other\ti\n".bytes
+  })
+}
+
+test "a long stream is counted" {
+  classifier = classifier_for(["if"])
+  arrive_slowly()
+  simulate(only: [], () => {
+    expect count(classifier, input.open(none, classifier, 4)).report(classifier)
+      == "23\tif\n23 keywords and 26 other words\n"
+  })
+}
+
+test "a file that becomes shorter fails, and one that grows is read as far as it went" {
+  classifier = classifier_for(["if"])
+  Fs.files["text"] = "if ".repeat(20).bytes
+  (first, second) = (input.open("text", classifier, 4), input.open("text", classifier, 4))
+  third = input.open("text", classifier, 4)
+  io.open_to_write("text").add("if if ")
+  expect lines_of(classifier, first) == "keyword\tif\n".repeat(20).bytes
+  io.open_to_write("text").resize(30)
+  expect lines_of(classifier, second) fails io.Error { reason: :busy, .. }
+  expect count(classifier, third) fails io.Error { reason: :busy, .. }
+}
