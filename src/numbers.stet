@@ -1,152 +1,232 @@
 // Assigns each character a number, so that no two keywords have the same sum.
 
+import masks
 import ./effort { Effort }
-import ./hash { Numbers, Position }
+import ./hash { Numbers }
 import ./keywords { Keyword }
-import ./positions { random_numbers }
+import ./plan { Finish, Meeting, Plan, Step }
+import ./uses { Uses }
 
 // What each slot of the table costs, so that the effort also limits the memory.
 const steps_per_slot = 16
 
-// Says that a keyword's sum counts some character's number this many times.
-data Use { keyword: Size, times: Size }
+// This many numbers are tried at once.
+const batch_size = 64
 
 // Numbers for the characters, and the slot that they give each keyword.
 pub type Assignment {
-  uses: Frozen<List<List<Use>>>,  // for each character, with the highest `times` first
   pub readonly numbers: Numbers,
-  slots: List<Size>,  // for each keyword
+  pub readonly slot_count: Size,
+  slots: List<Int>,  // for each keyword
 }
 
 // Starts with every number at 0, so each keyword's slot is its length.
-pub fn Assignment.new(keywords: [Keyword], positions: [Position]) -> Assignment {
-  var uses = List.filled(256, List<Use>())
-  for index, keyword in keywords {
-    for position in positions {
-      character = position.character_in(keyword) else continue
-      if edit uses[character].last() is some(last) and last.keyword == index {
-        last.times += position.weight
-      } else {
-        uses[character].push(Use { keyword: index, times: position.weight })
-      }
-    }
-  }
-
-  for edit row in uses { row.sort_by(use => -use.times) }
-  slots: List<Size> = keywords.map(keyword => keyword.size)
-  Assignment { uses: Frozen.of(uses), numbers: [0; 256], slots }
+pub fn Assignment.new(keywords: [Keyword]) -> Assignment {
+  slots: List<Int> = keywords.map(keyword => keyword.size)
+  Assignment { numbers: [0; 256], slot_count: slots_needed(slots), slots }
 }
 
-pub fn Assignment.slot_count(self) -> Size {
-  if @slots.max() is some(last) { last + 1 } else { 0 }
+simd fn slots_needed(slots: [Int]) -> Size {
+  var last = -1
+  for slot in slots { last = max(last, slot) }
+  last + 1
 }
 
-// Returns how many keywords have this character at a chosen position.
-pub fn Assignment.popularity(self, character: u8) -> Size { @uses[character].size }
-
-// Returns the characters that need a number, with the commonest first. That's a good order to
-// assign them in, since the last ones have the most keywords to avoid.
-pub fn Assignment.characters(self) -> List<u8> {
-  used = List.filled_by(256, i => u8(i)).filter(character => @popularity(character) > 0)
-  used.sorted_by(character => -@popularity(character))
+pub fn Assignment.copy_from(edit self, other: Assignment) {
+  (@numbers, @slot_count) = (other.numbers, other.slot_count)
+  @slots.copy_from(other.slots)
 }
 
-// Gives each of these characters in turn the smallest number that works. This never has to go back:
-// a pair of keywords is settled by the last character that they count differently, and rules out at
-// most one number for it. A pair that counts all of these characters alike is left as it was.
+// Gives each of the plan's characters in turn the smallest number that works. This never has to go
+// back: a pair of keywords is settled by the last character that they count differently, and rules
+// out at most one number for it. A pair that counts all of these characters alike is left as it
+// was.
 //
 // If the effort runs out, the remaining characters have 0, and some keywords may share a slot.
-pub fn Assignment.assign(edit self, characters: [u8], edit effort: Effort) {
-  // For each keyword, a fingerprint of its characters that are still waiting for a number.
-  var waiting = List.filled(@slots.size, u64(0))
-  for character in characters {
-    @set(character, 0)
-    for use in @uses[character] {
-      waiting[use.keyword] = waiting[use.keyword] +% print_of(character, use)
+pub fn Assignment.assign(
+  edit self,
+  uses: Uses,
+  planned: Plan,
+  edit board: Board,
+  edit effort: Effort,
+) {
+  for step in planned.steps { _ = @set(uses, step.character, 0) }
+  @slot_count = slots_needed(@slots)
+  board.clear()
+  for step in reverse planned.steps {
+    // The price is that of looking at every keyword and every pair. It decides where a search
+    // ends, so changing it would change the tables.
+    effort.spend(8 * @slots.size + @slot_count / 64 + i128(step.pair_count))
+    board.settle(planned.members[..step.settled], @slots, @slot_count)
+    number = board.smallest_number(planned, step, @slots, @slot_count)
+    slot_count = max(@slot_count, @set(uses, step.character, u32(number)))
+    effort.spend(steps_per_slot * i128(slot_count - @slot_count)) catch out_of_effort {
+      _ = @set(uses, step.character, 0)
+      fail out_of_effort
+    }
+
+    @slot_count = slot_count
+  }
+}
+
+// Returns how many slots the keywords that have moved need.
+inline fn Assignment.set(edit self, uses: Uses, character: u8, number: u32) -> Int {
+  change = Int(number) - Int(replace(edit @numbers[character], number))
+  if change == 0 { return 0 }
+  var last = 0
+  edit slots = @slots[..]
+  for run in uses.runs[character] {
+    distance = run.times * change
+    for keyword in run.keywords {
+      slots[keyword] += distance
+      last = max(last, slots[keyword])
     }
   }
 
-  for character in characters {
-    for use in @uses[character] {
-      waiting[use.keyword] = waiting[use.keyword] -% print_of(character, use)
-    }
+  last + 1
+}
 
-    number = @smallest_number(character, waiting, edit effort)
-    effort.spend(steps_per_slot * @growth(character, number))
-    @set(character, u32(number))
+// The memory that `assign` works in.
+pub type Board {
+  // 1 for each slot that one of the first `settled` members of the plan has, and otherwise 0.
+  taken: List<u8> = [],
+  settled: Size = 0,
+
+  // A number is ruled out if its entry is `stamp`, so a new stamp clears them all.
+  ruled_out: List<u8> = [],
+  stamp: u8 = 0,
+
+  movers: List<Int> = [],
+}
+
+pub fn Board.new() -> Board { Board {} }
+
+fn Board.clear(edit self) {
+  @taken.clear()
+  @settled = 0
+}
+
+fn Board.settle(edit self, members: [u32], slots: [Int], slot_count: Size) {
+  @taken.grow_to(slot_count + batch_size, 0)
+  edit taken = @taken[..]
+  for keyword in members[@settled..] { taken[slots[keyword]] = 1 }
+  @settled = members.size
+}
+
+// Returns the smallest number that separates the keywords which no later character could.
+fn Board.smallest_number(
+  edit self,
+  planned: Plan,
+  step: Step,
+  slots: [Int],
+  slot_count: Size,
+) -> Size {
+  if @stamp == u8.max_value() {
+    @ruled_out.fill(0)
+    @stamp = 0
   }
-}
-
-fn print_of(character: u8, use: Use) -> u64 { random_numbers[character] *% u64(use.times) }
-
-fn Assignment.set(edit self, character: u8, number: u32) {
-  change = Int(number) - Int(@numbers[character])
-  for use in @uses[character] { @slots[use.keyword] += use.times * change }
-  @numbers[character] = number
-}
-
-// Returns how many more slots the table would need if the character's 0 became this number.
-fn Assignment.growth(self, character: u8, number: Size) -> i128 {
-  count = @slot_count()
-  var growth = i128(0)
-  for use in @uses[character] {
-    growth = max(growth, i128(use.times) * number + @slots[use.keyword] + 1 - count)
-  }
-
-  growth
-}
-
-// A keyword whose slot is `slot + times * number`, as one character's number is varied.
-data Mover { slot: Size, times: Size }
-
-// Returns the smallest number that separates the keywords which no waiting character could.
-fn Assignment.smallest_number(self, character: u8, waiting: [u64], edit effort: Effort) -> Size {
-  slot_count = @slot_count()
-  effort.spend(8 * @slots.size + slot_count / 64)
 
   // Two keywords can't meet at a number that's larger than the distance between their slots.
-  var is_ruled_out = List.filled(slot_count + 1, false)
-  for _, movers in @rivals(character, waiting) {
-    var faster_count = 0
-    for run in movers.chunks_by(mover => mover.times) {
-      effort.spend(i128(faster_count) * run.size)
-      for faster in movers[..faster_count] { rule_out_meetings(faster, run, edit is_ruled_out) }
-      faster_count += run.size
-    }
+  @stamp += 1
+  @ruled_out.grow_to(slot_count + batch_size + 1, 0)
+  for meeting in planned.meetings[step.meetings.start..step.meetings.end] {
+    rule_out(meeting, planned.members, slots, @stamp, edit @ruled_out)
   }
 
-  is_ruled_out.find(false) else panic("the last number can't be ruled out")
+  finishes = planned.finishes[step.finishes.start..step.finishes.end]
+  @first_free(finishes, planned.members, slots, slot_count)
 }
 
-// Groups the keywords that wait for the same characters, with the fastest movers first. A group in
-// which none has this character is left out.
-fn Assignment.rivals(self, character: u8, waiting: [u64]) -> Map<u64, List<Mover>> {
-  var groups = Map<u64, List<Mover>>(), is_grouped = List.filled(@slots.size, false)
-  for use in @uses[character] {
-    mover = Mover { slot: @slots[use.keyword], times: use.times }
-    groups.get_or_insert(waiting[use.keyword], []).push(mover)
-    is_grouped[use.keyword] = true
-  }
-
-  for keyword, slot in @slots {
-    if not is_grouped[keyword] and edit groups.get(waiting[keyword]) is some(group) {
-      group.push(Mover { slot, times: 0 })
+// Marks each number at which a faster keyword would land on a slower one. So that there's no
+// branch, a pair that never meets marks the last entry, which is beyond the numbers that are tried.
+inline fn rule_out(
+  meeting: Meeting,
+  members: [u32],
+  slots: [Int],
+  stamp: u8,
+  edit ruled_out: [u8],
+) {
+  never_number = u64(ruled_out.size - 1)
+  faster = members[meeting.faster.start..meeting.faster.end]
+  slower = members[meeting.slower.start..meeting.slower.end]
+  gain = Divisor.new(meeting.gain)
+  for mover in faster {
+    from = slots[mover]
+    for other in slower {
+      ruled_out[Int(min(gain.divide(slots[other] - from), never_number))] = stamp
     }
   }
-
-  groups
 }
 
-// Marks each number at which `faster` would land on one of `slower`, which all move at one speed.
-fn rule_out_meetings(faster: Mover, slower: [Mover], edit is_ruled_out: [Bool]) {
-  gain = faster.times - slower[0].times
-  for mover in slower {
-    distance = mover.slot - faster.slot
-    if distance < 0 { continue }
-    if gain == 1 {
-      is_ruled_out[distance] = true  // This is by far the commonest case, and it needs no division.
-    } else if distance % gain == 0 {
-      is_ruled_out[distance / gain] = true
+// Divides by a multiplication, with the inverse of the divisor's odd part modulo 2^64.
+type Divisor { twos: Int, inverse: u64 }
+
+inline fn Divisor.new(divisor: Size) -> Divisor {
+  if divisor < small_divisors.size { small_divisors[divisor] } else { work_out(divisor) }
+}
+
+const small_divisors: List<Divisor> = List.filled_by(64, divisor => work_out(max(divisor, 1)))
+
+// Each of Newton's steps doubles the number of bits that are right, starting from 3.
+fn work_out(divisor: Size) -> Divisor {
+  twos = divisor.trailing_zeros()
+  odd = u64(divisor >> twos)
+  var inverse = odd
+  for _ in 0..5 { inverse = inverse *% (2 -% odd *% inverse) }
+  Divisor { twos, inverse }
+}
+
+// If the distance is negative or isn't a multiple, the result is about 2^64 over the divisor, or
+// more.
+inline fn Divisor.divide(self, distance: Int) -> u64 {
+  (u64.wrap(distance) *% @inverse).rotate_right(@twos)
+}
+
+// Returns the first number that isn't ruled out, and puts no finishing keyword in a taken slot.
+simd fn Board.first_free(
+  self,
+  finishes: [Finish],
+  members: [u32],
+  slots: [Int],
+  slot_count: Size,
+) -> Size {
+  // Most keywords count a character once, so the slots that a batch of numbers gives are in a row.
+  once = if finishes.last() is some(last) and last.times == 1 {
+    members[last.members.start..last.members.end]
+  } else {
+    members[..0]
+  }
+
+  others = finishes[..finishes.size - Int(not once.is_empty())]
+  taken = @taken[..]
+  for first in 0..=slot_count by batch_size {
+    var blocked = [u8(0); batch_size]
+    stamps = @ruled_out[first..first + batch_size]
+    for k in 0..batch_size {
+      blocked[k] = if stamps[k] == @stamp { 1 } else { 0 }
+    }
+
+    for keyword in once {
+      at = min(slots[keyword] + first, slot_count)
+      row = taken[at..at + batch_size]
+      for k in 0..batch_size { blocked[k] |= row[k] }
+    }
+
+    var free = masks.bitmask_x64(k => blocked[k] == 0)
+    while free != 0 {
+      number = first + masks.first_set_bit(free)
+      if not others.any(finish => {
+        distance = finish.times * number
+        members[finish.members.start..finish.members.end].any(
+          keyword => taken[min(slots[keyword] + distance, slot_count)] != 0
+        )
+      }) {
+        return number
+      }
+
+      free = masks.clear_first_set_bit(free)
     }
   }
+
+  panic("the last number can't be ruled out")
 }

@@ -1,4 +1,5 @@
-import ./hash { Hash }
+import ./hash { Hash, Position }
+import ./positions
 import ./samples { Spellings }
 
 fn ample() -> Effort { Effort.new(100_000_000) }
@@ -24,15 +25,25 @@ fn counts(word: Str, chosen: [Position], characters: [u8]) -> List<Int> {
   )
 }
 
+fn assign_all(keywords: [Keyword], counted: Uses) -> Assignment {
+  var assignment = Assignment.new(keywords)
+  var planned = Plan.new()
+  var board = Board.new()
+  var effort = ample()
+  planned.make(counted, counted.characters())
+  assignment.assign(counted, planned, edit board, edit effort)
+  assignment
+}
+
 fn expect_plain_numbers(keywords: [Keyword]) {
   var effort = ample()
   chosen = positions.choose(keywords, edit effort)
-  var assignment = Assignment.new(keywords, chosen)
-  assignment.assign(assignment.characters(), edit effort)
-  expect assignment.numbers == plain_numbers(keywords, chosen, assignment.characters())
+  counted = Uses.new(keywords, chosen)
+  assignment = assign_all(keywords, counted)
+  expect assignment.numbers == plain_numbers(keywords, chosen, counted.characters())
 
   hash = Hash { positions: chosen, numbers: assignment.numbers }
-  expect assignment.slots == keywords.map(keyword => Size(hash.slot_of(keyword)))
+  expect assignment.slots == keywords.map(keyword => Int(hash.slot_of(keyword)))
   expect Set.of(assignment.slots).size == keywords.size
 }
 
@@ -44,8 +55,19 @@ test "so it does for a real language" { expect_plain_numbers(samples.python()) }
 
 test "numbers worked by hand" {
   // "i" is the commonest, so it gets 0. Then "d" avoids slot 2, and "f" avoids slots 3 and 4.
-  var assignment = Assignment.new(["do", "for", "if", "impl"], [Position { offset: 0 }])
-  var effort = ample()
-  assignment.assign(assignment.characters(), edit effort)
-  expect assignment.slots == [3, 5, 2, 4]
+  list: List<Keyword> = ["do", "for", "if", "impl"]
+  expect assign_all(list, Uses.new(list, [Position { offset: 0 }])).slots == [3, 5, 2, 4]
+}
+
+test "a distance is divided exactly, or gives a number that's too large to try" (
+  distance: i32,
+  small: u8,
+) {
+  divisor = 1 + Int(small)
+  quotient = Divisor.new(divisor).divide(distance)
+  if distance >= 0 and distance % divisor == 0 {
+    expect quotient == u64(distance / divisor)
+  } else {
+    expect quotient > 1 << 50
+  }
 }

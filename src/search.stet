@@ -3,10 +3,12 @@
 import ./effort { Effort, OutOfEffort }
 import ./hash { Hash }
 import ./keywords { Keyword }
-import ./numbers { Assignment }
+import ./numbers { Assignment, Board }
+import ./plan { Plan }
 import ./positions
 import ./shrink
 import ./table { Table }
+import ./uses { Uses }
 
 // The keywords of each group still shared a slot when the effort ran out.
 pub data Unseparated { groups: List<List<Keyword>> }
@@ -19,16 +21,18 @@ pub fn build(keywords: [Keyword], steps: Size) -> Table fails Unseparated {
 
   var effort = Effort.new(steps)
   chosen = positions.choose(keywords, edit effort)
-  var assignment = Assignment.new(keywords, chosen)
+  counted = Uses.new(keywords, chosen)
+  var assignment = Assignment.new(keywords), planned = Plan.new(), board = Board.new()
+  planned.make(counted, counted.characters())
 
   // The numbers so far may be enough even if the effort runs out, so the slots decide.
-  assignment.assign(assignment.characters(), edit effort) catch OutOfEffort(_) {}
+  assignment.assign(counted, planned, edit board, edit effort) catch OutOfEffort(_) {}
   crowded = sharing_a_slot(keywords, Hash { positions: chosen, numbers: assignment.numbers })
   if not crowded.is_empty() { fail Unseparated { groups: crowded } }
 
-  smallest = shrink.shrink(keywords, assignment, edit effort)
+  smallest = shrink.shrink(keywords, counted, assignment, edit effort)
   hash = Hash { positions: chosen, numbers: smallest.numbers }
-  Table.new(hash, keywords, smallest.slot_count()) else panic("shrinking keeps the keywords apart")
+  Table.new(hash, keywords, smallest.slot_count) else panic("shrinking keeps the keywords apart")
 }
 
 fn sharing_a_slot(keywords: [Keyword], hash: Hash) -> List<List<Keyword>> {

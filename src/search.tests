@@ -1,3 +1,4 @@
+import ./plain_search { PlainSearch }
 import ./samples { Spelling, Spellings }
 
 const ample = 300_000
@@ -56,4 +57,28 @@ test "wherever the effort runs out, there's a whole table or some keywords are n
 
   // The names follow the search's progress, down to the last pair.
   expect tables > 0 and sizes.size > 3 and sizes.has(2)
+}
+
+fn expect_plain_outcome(list: [Keyword], steps: Size) {
+  var effort = Effort.new(steps), function = Hash { positions: [], numbers: [0; 256] }
+  function.positions = positions.choose(list, edit effort)
+  plain = PlainSearch.new(list, function.positions)
+  plain.assign(plain.characters(), edit function.numbers, edit effort) catch OutOfEffort(_) {}
+  crowded = sharing_a_slot(list, function)
+  built = build(list, steps) catch unseparated {
+    expect unseparated.groups == crowded
+    return
+  }
+
+  expect crowded.is_empty() and built.hash.numbers == plain.shrink(function.numbers, edit effort)
+}
+
+test "the search ends just as the plain version does" (spellings: Spellings, steps: u16) {
+  expect_plain_outcome(samples.list_of(spellings), steps)
+}
+
+test "so it does for real languages, and for anagrams" {
+  for steps in [9_000, 12_000, 15_000, 200_000] { expect_plain_outcome(samples.c(), steps) }
+  expect_plain_outcome(samples.sql(), 800_000)
+  expect_plain_outcome(samples.binary(6), 400_000)
 }

@@ -6,7 +6,9 @@
 import random { Rng }
 import ./effort { Effort, OutOfEffort }
 import ./keywords { Keyword }
-import ./numbers { Assignment }
+import ./numbers { Assignment, Board }
+import ./plan { Plan }
+import ./uses { Uses }
 
 // It stops after this many trials in a row that find nothing smaller.
 const patience = 3000
@@ -18,21 +20,33 @@ const max_setback_percent = 8
 const max_boost_percent = 400
 
 // `start` has to give each keyword its own slot, and then so does the result.
-pub fn shrink(keywords: [Keyword], take start: Assignment, edit effort: Effort) -> Assignment {
+pub fn shrink(
+  keywords: [Keyword],
+  uses: Uses,
+  take start: Assignment,
+  edit effort: Effort,
+) -> Assignment {
   fewest = fewest_possible_slots(keywords)
-  characters = start.characters()
-  var rng = random.new(0), current = start, best = start, idle_trials = 0
-  while best.slot_count() > fewest and idle_trials < patience {
-    var trial = copy current
-    order = varied_order(current, characters, edit rng)
-    trial.assign(order.last_items(rng.between(1, order.size)), edit effort) catch OutOfEffort(_) {
-      break
-    }
+  characters = uses.characters()
+  popularity = characters.map(character => uses.popularity(character))
+  var rng = random.new(0), current = copy start, trial = copy start, best = start, idle_trials = 0
+  var order = copy characters, planned = Plan.new(), board = Board.new()
+  while best.slot_count > fewest and idle_trials < patience {
+    vary_order(characters, popularity, edit rng, edit order)
+    planned.make(uses, order.last_items(rng.between(1, order.size)))
+    trial.copy_from(current)
+    trial.assign(uses, planned, edit board, edit effort) catch OutOfEffort(_) { break }
 
     idle_trials += 1
-    if trial.slot_count() < best.slot_count() { (best, idle_trials) = (trial, 0) }
+    if trial.slot_count < best.slot_count {
+      best.copy_from(trial)
+      idle_trials = 0
+    }
+
     allowed_percent = 100 + rng.below(1 + rng.below(1 + max_setback_percent))
-    if 100 * trial.slot_count() <= allowed_percent * current.slot_count() { current = trial }
+    if 100 * trial.slot_count <= allowed_percent * current.slot_count {
+      swap(edit current, edit trial)
+    }
   }
 
   best
@@ -49,14 +63,18 @@ fn fewest_possible_slots(keywords: [Keyword]) -> Size {
 }
 
 // Commonest first is much better than a random order, so this stays near it.
-fn varied_order(assignment: Assignment, characters: [u8], edit rng: Rng) -> List<u8> {
+simd fn vary_order(characters: [u8], popularity: [Int], edit rng: Rng, edit order: [u8]) {
   boost = rng.between(1, max_boost_percent)
   var scores = [0; 256]
-  for character in characters {
-    scores[character] = assignment.popularity(character) * (100 + rng.between(0, boost))
+  for index, count in popularity {
+    scores[index] = count * (100 + rng.between(0, boost)) * 256 - index  // The first wins a tie.
   }
 
-  characters.sorted_by(character => -scores[character])
+  // Counting the higher scores has no branches, so for so few it's quicker than a sort.
+  for index, character in characters {
+    score = scores[index]
+    order[scores[..characters.size].count(other => other > score)] = character
+  }
 }
 
 test fewest_possible_slots {

@@ -1,0 +1,139 @@
+// Works out which keywords each character has to keep apart, if characters get their numbers in a
+// given order. That doesn't depend on the numbers.
+//
+// A pair of keywords is settled by the last character that they count differently. So this goes
+// through the order backward, and splits the keywords into groups that count all the later
+// characters alike. Whenever a character splits a group, it has to keep the parts apart. That takes
+// one look at each use of a character, however many keywords don't have it.
+
+import ./uses { Uses }
+
+// A range of `Plan.members`.
+pub data Span { start: u32, end: u32 }
+
+pub inline fn Span.size(self) -> Int { Int(@end) - Int(@start) }
+
+// As a character's number rises by 1, the `faster` keywords gain this many slots on the `slower`.
+pub data Meeting { faster: Span, slower: Span, gain: Size }
+
+// These keywords have no character after this one, which they count this many times.
+pub data Finish { members: Span, times: Size }
+
+pub data Step {
+  character: u8,
+
+  // The first this many members have neither this character nor a later one. They're most of what
+  // it has to avoid, so their meetings are listed as `finishes`.
+  settled: Size,
+  finishes: Span,  // of `Plan.finishes`
+  meetings: Span,  // of `Plan.meetings`
+  pair_count: Int,
+}
+
+data Group {
+  span: Span = Span { start: 0, end: 0 },
+  size: u32 = 0,
+  parent: u32 = 0,
+  sibling: u32 = 0,  // the group that was split off from the parent before this one
+  child: u32 = 0,    // the group that was last split off from this one
+  times: Size = 0,   // how often its members count the character that split it off
+}
+
+pub type Plan {
+  pub readonly steps: List<Step> = [],   // with the last character first
+  pub readonly members: List<u32> = [],  // the keywords, with each group's side by side
+  pub readonly meetings: List<Meeting> = [],
+  pub readonly finishes: List<Finish> = [],
+  groups: List<Group> = [],
+  group_of: List<u32> = [],  // for each keyword
+}
+
+pub fn Plan.new() -> Plan { Plan {} }
+
+// Replaces this plan, whose memory is used again.
+pub fn Plan.make(edit self, uses: Uses, order: [u8]) {
+  @steps.clear()
+  @meetings.clear()
+  @finishes.clear()
+  @groups.clear()
+  @groups.push(Group { span: Span { start: 0, end: u32(uses.keyword_count) } })
+  @group_of.clear()
+  @group_of.grow_to(uses.keyword_count, 0)
+  for character in reverse order {
+    first_new = @groups.size
+    for run in uses.runs[character] { @split(run.keywords, run.times, first_new) }
+    @add_step(character, first_new)
+  }
+
+  @members.grow_to(uses.keyword_count, 0)
+  for keyword, group in @group_of {
+    edit free = @groups[group].span.start
+    @members[free] = u32(keyword)
+    free += 1
+  }
+}
+
+// Moves these keywords into new groups, one at the end of each group that they were in.
+fn Plan.split(edit self, keywords: [u32], times: Size, first_of_character: Size) {
+  first_new = @groups.size
+  for keyword in keywords {
+    parent = @group_of[keyword]
+    if parent != 0
+        and @groups[parent].span.size() == 1
+        and @groups[parent].child < first_of_character {
+      continue
+    }
+
+    if @groups[parent].child < first_new {
+      sibling = replace(edit @groups[parent].child, u32(@groups.size))
+      @groups.push(Group { parent, sibling, times })
+    }
+
+    child = @groups[parent].child
+    @groups[child].size += 1
+    @group_of[keyword] = child
+  }
+
+  for child in first_new..@groups.size {
+    edit rest = @groups[@groups[child].parent].span
+    span = Span { start: rest.end - @groups[child].size, end: rest.end }
+    rest.end = span.start
+    @groups[child].span = span
+  }
+}
+
+// Lists the meetings of the groups that this character has just split off.
+fn Plan.add_step(edit self, character: u8, first_new: Size) {
+  (first_meeting, first_finish) = (u32(@meetings.size), u32(@finishes.size))
+  var pair_count = 0
+  for group in @groups[first_new..] {
+    rest = @groups[group.parent].span
+    pair_count += group.span.size() * rest.size()
+    if group.parent == 0 {
+      @finishes.push(Finish { members: group.span, times: group.times })
+    } else if rest.size() > 0 {
+      @meetings.push(Meeting { faster: group.span, slower: rest, gain: group.times })
+    }
+
+    var sibling = group.sibling
+    while sibling >= first_new {
+      faster = @groups[sibling]
+      pair_count += faster.span.size() * group.span.size()
+      @meetings.push(Meeting {
+        faster: faster.span,
+        slower: group.span,
+        gain: faster.times - group.times,
+      })
+
+      sibling = faster.sibling
+    }
+  }
+
+  @steps.push(Step {
+    character,
+    settled: @groups[0].span.end,
+    finishes: Span { start: first_finish, end: u32(@finishes.size) },
+    meetings: Span { start: first_meeting, end: u32(@meetings.size) },
+    pair_count,
+  })
+}
