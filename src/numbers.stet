@@ -13,6 +13,10 @@ const steps_per_slot = 16
 // This many numbers are tried at once.
 const batch_size = 64
 
+// A batch of numbers takes a keyword to slots that are as far apart as it counts the character. Up
+// to this distance, vectors can read them.
+const max_stride = 4
+
 // Numbers for the characters, and the slot that they give each keyword.
 pub type Assignment {
   pub readonly numbers: Numbers,
@@ -92,11 +96,10 @@ pub type Board {
   taken: List<u8> = [],
   settled: Size = 0,
 
-  // A number is ruled out if its entry is `stamp`, so a new stamp clears them all.
+  // A number is ruled out if the entry at the table's size plus that number is `stamp`. So a new
+  // stamp clears them all.
   ruled_out: List<u8> = [],
   stamp: u8 = 0,
-
-  movers: List<Int> = [],
 }
 
 pub fn Board.new() -> Board { Board {} }
@@ -107,7 +110,7 @@ fn Board.clear(edit self) {
 }
 
 fn Board.settle(edit self, members: [u32], slots: [Int], slot_count: Size) {
-  @taken.grow_to(slot_count + batch_size, 0)
+  @taken.grow_to(slot_count + max_stride * batch_size, 0)
   edit taken = @taken[..]
   for keyword in members[@settled..] { taken[slots[keyword]] = 1 }
   @settled = members.size
@@ -128,32 +131,40 @@ fn Board.smallest_number(
 
   // Two keywords can't meet at a number that's larger than the distance between their slots.
   @stamp += 1
-  @ruled_out.grow_to(slot_count + batch_size + 1, 0)
-  for meeting in planned.meetings[step.meetings.start..step.meetings.end] {
-    rule_out(meeting, planned.members, slots, @stamp, edit @ruled_out)
-  }
-
+  @ruled_out.grow_to(2 * slot_count + batch_size + 1, 0)
+  meetings = planned.meetings[step.meetings.start..step.meetings.end]
+  rule_out(meetings, planned.members, slots, slot_count, @stamp, edit @ruled_out)
   finishes = planned.finishes[step.finishes.start..step.finishes.end]
   @first_free(finishes, planned.members, slots, slot_count)
 }
 
 // Marks each number at which a faster keyword would land on a slower one. So that there's no
-// branch, a pair that never meets marks the last entry, which is beyond the numbers that are tried.
-inline fn rule_out(
-  meeting: Meeting,
+// branch, a pair that never meets marks a number that's too low or too high to be tried.
+simd fn rule_out(
+  meetings: [Meeting],
   members: [u32],
   slots: [Int],
+  slot_count: Size,
   stamp: u8,
   edit ruled_out: [u8],
 ) {
-  never_number = u64(ruled_out.size - 1)
-  faster = members[meeting.faster.start..meeting.faster.end]
-  slower = members[meeting.slower.start..meeting.slower.end]
-  gain = Divisor.new(meeting.gain)
-  for mover in faster {
-    from = slots[mover]
-    for other in slower {
-      ruled_out[Int(min(gain.divide(slots[other] - from), never_number))] = stamp
+  for meeting in meetings {
+    faster = members[meeting.faster.start..meeting.faster.end]
+    slower = members[meeting.slower.start..meeting.slower.end]
+    if meeting.gain == 1 {
+      // This is by far the commonest case, and it needs no division.
+      for mover in faster {
+        edit by_slot = ruled_out[slot_count - slots[mover]..]
+        for other in slower { by_slot[slots[other]] = stamp }
+      }
+    } else {
+      gain = Divisor.new(meeting.gain)
+      for mover in faster {
+        for other in slower {
+          number = min(gain.divide(slots[other] - slots[mover]), u64(slot_count + 1))
+          ruled_out[slot_count + Int(number)] = stamp
+        }
+      }
     }
   }
 }
@@ -190,32 +201,31 @@ simd fn Board.first_free(
   slots: [Int],
   slot_count: Size,
 ) -> Size {
-  // Most keywords count a character once, so the slots that a batch of numbers gives are in a row.
-  once = if finishes.last() is some(last) and last.times == 1 {
-    members[last.members.start..last.members.end]
-  } else {
-    members[..0]
-  }
-
-  others = finishes[..finishes.size - Int(not once.is_empty())]
   taken = @taken[..]
+  rare = finishes[..finishes.count(finish => finish.times > max_stride)]
   for first in 0..=slot_count by batch_size {
     var blocked = [u8(0); batch_size]
-    stamps = @ruled_out[first..first + batch_size]
+    stamps = @ruled_out[slot_count + first..][..batch_size]
     for k in 0..batch_size {
       blocked[k] = if stamps[k] == @stamp { 1 } else { 0 }
     }
 
-    for keyword in once {
-      at = min(slots[keyword] + first, slot_count)
-      row = taken[at..at + batch_size]
-      for k in 0..batch_size { blocked[k] |= row[k] }
+    for finish in reverse finishes[rare.size..] {
+      movers = members[finish.members.start..finish.members.end]
+      match finish.times {
+        1 => block<1>(movers, slots, taken, first, edit blocked)
+        2 => block<2>(movers, slots, taken, first, edit blocked)
+        3 => block<3>(movers, slots, taken, first, edit blocked)
+        else => block<4>(movers, slots, taken, first, edit blocked)
+      }
+
+      if masks.bitmask_x64(k => blocked[k] == 0) == 0 { break }
     }
 
     var free = masks.bitmask_x64(k => blocked[k] == 0)
     while free != 0 {
       number = first + masks.first_set_bit(free)
-      if not others.any(finish => {
+      if not rare.any(finish => {
         distance = finish.times * number
         members[finish.members.start..finish.members.end].any(
           keyword => taken[min(slots[keyword] + distance, slot_count)] != 0
@@ -229,4 +239,20 @@ simd fn Board.first_free(
   }
 
   panic("the last number can't be ruled out")
+}
+
+// Blocks each number of the batch that would put one of the movers in a taken slot. The end of
+// `taken` is all zeros, so it stands for the slots beyond it.
+inline fn block<times>(
+  movers: [u32],
+  slots: [Int],
+  taken: [u8],
+  first: Int,
+  edit blocked: [u8; batch_size],
+) {
+  for keyword in movers {
+    at = min(slots[keyword] + times * first, taken.size - times * batch_size)
+    row = taken[at..at + times * batch_size]
+    for k in 0..batch_size { blocked[k] |= row[times * k] }
+  }
 }

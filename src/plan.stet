@@ -78,6 +78,8 @@ fn Plan.split(edit self, keywords: [u32], times: Size, first_of_character: Size)
   first_new = @groups.size
   for keyword in keywords {
     parent = @group_of[keyword]
+
+    // A keyword that was already alone has nothing to be kept apart from, unless it finishes here.
     if parent != 0
         and @groups[parent].span.size() == 1
         and @groups[parent].child < first_of_character {
