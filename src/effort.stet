@@ -1,7 +1,7 @@
 // The work that a search may still do. It's counted in steps and not in time, so that a list gives
 // the same table on every machine. A step is roughly one look at a keyword or a slot.
 
-pub type Effort { steps_left: Size }
+pub type Effort { pub readonly steps_left: Size }
 
 pub type OutOfEffort {}
 

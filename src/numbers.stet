@@ -41,6 +41,18 @@ pub fn Assignment.copy_from(edit self, other: Assignment) {
   @slots.copy_from(other.slots)
 }
 
+// Takes these characters' numbers from another assignment, which has the same ones for the rest.
+pub fn Assignment.adopt(
+  edit self,
+  uses: Uses,
+  characters: [u8],
+  numbers: Numbers,
+  slot_count: Size,
+) {
+  for character in characters { _ = @set(uses, character, numbers[character]) }
+  @slot_count = slot_count
+}
+
 // Gives each of the plan's characters in turn the smallest number that works. This never has to go
 // back: a pair of keywords is settled by the last character that they count differently, and rules
 // out at most one number for it. A pair that counts all of these characters alike is left as it
