@@ -45,10 +45,10 @@ fn positions_section(held: [Keyword], chosen: [Position]) -> Text {
 
 // Says which keywords these positions can't tell apart.
 fn confusion(held: [Keyword], chosen: [Position]) -> Text {
-  groups = positions.lookalikes(held, chosen)
-  first = groups.first() else return "no keywords look alike"
-  count = groups.sum(group => group.size)
-  pair = "\"{first[0]}\" and \"{first[1]}\""
+  alike = positions.lookalikes(held, chosen)
+  (second, first) = alike.min_by(((_, earliest)) => earliest) else return "no keywords look alike"
+  count = alike.size + Set.of(alike.map(((_, earliest)) => earliest)).size
+  pair = "\"{held[first]}\" and \"{held[second]}\""
   if count == 2 {
     "{pair} look alike"
   } else {

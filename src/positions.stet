@@ -3,17 +3,25 @@
 // Two keywords *look alike* if they have the same length, and the same characters at the chosen
 // positions in any order. No numbers could give those two different slots.
 
+import parallel
 import random
 import ./effort { Effort, OutOfEffort }
 import ./hash { Position, Weight }
 import ./keywords { Keyword }
+import ./tally { Tally }
 
 // Only this many offsets are compared in a round. Any one of them is enough to make progress.
 const max_candidates = 64
 
+// What it costs to count the equal fingerprints, for each keyword.
+const steps_per_count = 16
+
+// The candidates are tried in this many batches, which can run on different cores.
+const batch_count = 4
+
 // A fingerprint is a slot worked out with these huge random numbers. So keywords that look alike
 // have the same one, and others all but never do.
-pub const random_numbers: List<u64> = draw_random_numbers()
+const random_numbers: List<u64> = draw_random_numbers()
 
 fn draw_random_numbers() -> List<u64> {
   var rng = random.new(0), numbers = List<u64>()
@@ -37,10 +45,10 @@ pub fn choose(keywords: [Keyword], edit effort: Effort) -> List<Position> {
   chosen
 }
 
-// Returns the groups of two or more keywords that look alike.
-pub fn lookalikes(keywords: [Keyword], positions: [Position]) -> List<List<Keyword>> {
-  groups = keywords.group_by(keyword => fingerprint(keyword, positions))
-  groups.values().filter(group => group.size > 1)
+// Returns the index of each keyword that looks like an earlier one, and of the first of those.
+pub fn lookalikes(keywords: [Keyword], positions: [Position]) -> List<(Int, Int)> {
+  var tally = Tally.new()
+  tally.repeats(keywords.map(keyword => fingerprint(keyword, positions)))
 }
 
 fn fingerprint(word: [u8], positions: [Position]) -> u64 {
@@ -65,11 +73,13 @@ fn add(edit chosen: List<Position>, position: Position) {
 // Returns the position whose addition leaves the fewest pairs alike, or none if there are no pairs.
 fn most_telling(keywords: [Keyword], chosen: [Position], edit effort: Effort) -> Position? {
   effort.spend(i128(keywords.size) * chosen.size + keywords.sum(keyword => keyword.size))
-  offsets = telling_offsets(lookalikes(keywords, chosen))
+  prints = keywords.map(keyword => fingerprint(keyword, chosen))
+  var tally = Tally.new()
+  offsets = telling_offsets(keywords, tally.repeats(prints))
   if offsets.is_empty() { return none }
 
-  prints = keywords.map(keyword => fingerprint(keyword, chosen))
-  var fewest = count_equal_pairs(prints, edit effort), best: Position? = none
+  effort.spend(steps_per_count * keywords.size)
+  pairs_now = tally.count_equal_pairs(prints)
 
   // Of two that do equally well, an offset that's already chosen wins, since it costs no new load.
   candidates = offsets.sorted_by(offset => chosen.all(position => position.offset != offset))
@@ -78,54 +88,68 @@ fn most_telling(keywords: [Keyword], chosen: [Position], edit effort: Effort) ->
   // out at most one weight in that way, so some weight always helps.
   var weight: Weight = 1
   loop {
-    for offset in candidates {
-      candidate = Position { offset, weight }
-      with_it =
-        List.filled_by(prints.size, i => prints[i] +% fingerprint_part(keywords[i], candidate))
-      pairs = count_equal_pairs(with_it, edit effort)
-      if pairs < fewest { (fewest, best) = (pairs, candidate) }
-    }
-
-    if best is not none { return best }
+    effort.spend(i128(steps_per_count) * keywords.size * candidates.size)
+    batches = candidates.chunks(candidates.size.ceil_div(batch_count)).list()
+    pairs =
+      parallel.map(batches, batch => pairs_with_each(keywords, prints, batch, weight)).flatten()
+    best = pairs.find_min_by(count => count) else panic("there are candidates")
+    if pairs[best] < pairs_now { return Position { offset: candidates[best], weight } }
     weight += 1
   }
 }
 
-// Returns offsets at which keywords of one group differ, starting with those nearest to an end.
-fn telling_offsets(groups: [List<Keyword>]) -> List<Int> {
-  var offsets = Set<Int>()
-  for group in groups {
-    for keyword in group[1..] {
-      for index, character in keyword.bytes {
-        if group[0].get(index) != character { offsets.extend([index, index - keyword.size]) }
+// Returns how many pairs would look alike if each of these offsets were added.
+fn pairs_with_each(
+  keywords: [Keyword],
+  prints: [u64],
+  offsets: [Int],
+  weight: Weight,
+) -> List<Int> {
+  var tally = Tally.new(), with_it = copy prints
+  offsets.map(offset => {
+    for i, keyword in keywords {
+      with_it[i] = prints[i] +% fingerprint_part(keyword, Position { offset, weight })
+    }
+
+    tally.count_equal_pairs(with_it)
+  })
+}
+
+// Returns offsets at which keywords that look alike differ, starting with those nearest to an end.
+fn telling_offsets(keywords: [Keyword], alike: [(Int, Int)]) -> List<Int> {
+  // The offsets are ranked 0, -1, 1, -2 and so on.
+  var is_telling = List<Bool>()
+  for (later, first) in alike {
+    keyword = keywords[later]
+    is_telling.grow_to(2 * keyword.size, false)
+    for index, character in keyword.bytes {
+      if keywords[first].get(index) != character {
+        is_telling[2 * index] = true
+        is_telling[2 * (keyword.size - index) - 1] = true
       }
     }
   }
 
-  nearest_first = offsets.keys().sorted_by(offset => (max(offset, -1 - offset), offset < 0))
-  nearest_first.first_items(max_candidates)
+  var offsets = List<Int>()
+  for rank, tells in is_telling {
+    if tells and offsets.size < max_candidates {
+      offsets.push(if rank % 2 == 0 { rank / 2 } else { -1 - rank / 2 })
+    }
+  }
+
+  offsets
 }
 
 // Returns the index of a position that later choices have made unnecessary.
 fn find_needless(keywords: [Keyword], chosen: [Position], edit effort: Effort) -> Int? {
   effort.spend(i128(keywords.size) * chosen.size)
   prints = keywords.map(keyword => fingerprint(keyword, chosen))
+  var tally = Tally.new()
   for index, position in chosen {
+    effort.spend(steps_per_count * keywords.size)
     without = List.filled_by(prints.size, i => prints[i] -% fingerprint_part(keywords[i], position))
-    if count_equal_pairs(without, edit effort) == 0 { return index }
+    if tally.count_equal_pairs(without) == 0 { return index }
   }
 
   none
-}
-
-fn count_equal_pairs(prints: [u64], edit effort: Effort) -> Int {
-  effort.spend(16 * prints.size)  // An entry in a Map costs several looks.
-  var counts = Map<u64, Int>(), pairs = 0
-  for print in prints {
-    edit count = counts.get_or_insert(print, 0)
-    pairs += count
-    count += 1
-  }
-
-  pairs
 }

@@ -64,3 +64,57 @@ test "real languages need few positions" {
 test "the positions tell any list apart, and each is needed" (spellings: Spellings) {
   expect_all_needed_and_enough(samples.list_of(spellings))
 }
+
+fn plain_pairs(keywords: [Keyword], positions: [Position], edit effort: Effort) -> Int {
+  effort.spend(16 * keywords.size)
+  groups = keywords.group_by(keyword => fingerprint(keyword, positions)).values()
+  groups.sum(group => group.size * (group.size - 1) / 2)
+}
+
+fn plain_most_telling(keywords: [Keyword], chosen: [Position], edit effort: Effort) -> Position? {
+  effort.spend(keywords.size * chosen.size + keywords.sum(keyword => keyword.size))
+  var offsets = Set<Int>()
+  for _, group in keywords.group_by(keyword => fingerprint(keyword, chosen)) {
+    for keyword in group {
+      for index, character in keyword.bytes {
+        if group[0][index] != character { offsets.extend([index, index - keyword.size]) }
+      }
+    }
+  }
+
+  if offsets.is_empty() { return none }
+  nearest = offsets.keys().sorted_by(offset => (max(offset, -1 - offset), offset < 0))
+  candidates = nearest.first_items(64).sorted_by(offset => chosen.all(at => at.offset != offset))
+  var fewest = plain_pairs(keywords, chosen, edit effort)
+  var best: Position? = none
+  var weight: Weight = 1
+  while best is none {
+    for offset in candidates {
+      pairs = plain_pairs(keywords, chosen + [Position { offset, weight }], edit effort)
+      if pairs < fewest { (fewest, best) = (pairs, Position { offset, weight }) }
+    }
+
+    weight += 1
+  }
+
+  best
+}
+
+fn expect_plain_choices(keywords: [Keyword]) {
+  var chosen = List<Position>(), effort = Effort.new(100_000_000), plain_effort = copy effort
+  loop {
+    next = most_telling(keywords, chosen, edit effort)
+    expect next == plain_most_telling(keywords, chosen, edit plain_effort)
+    expect effort.steps_left == plain_effort.steps_left
+    add(edit chosen, next else return)
+  }
+}
+
+test "each position is the plain version's choice, for the same effort" (spellings: Spellings) {
+  expect_plain_choices(samples.list_of(spellings))
+}
+
+test "so it is for a real language, and with more offsets than are compared" {
+  expect_plain_choices(samples.sql())
+  expect_plain_choices(List.filled_by(9, n => Keyword("a".repeat(9 * n) + "b".repeat(80 - 9 * n))))
+}
