@@ -4,7 +4,7 @@ import masks
 import ./effort { Effort }
 import ./hash { Numbers }
 import ./keywords { Keyword }
-import ./plan { Finish, Meeting, Plan, Step }
+import ./plan { Finish, Plan, Step }
 import ./uses { Uses }
 
 // What each slot of the table costs, so that the effort also limits the memory.
@@ -85,6 +85,13 @@ pub fn Assignment.assign(
   }
 }
 
+// Assigns every character, with the commonest first.
+pub fn Assignment.assign_all(edit self, uses: Uses, edit effort: Effort) {
+  var planned = Plan.new(), board = Board.new()
+  planned.make(uses, uses.characters())
+  @assign(uses, planned, edit board, edit effort)
+}
+
 // Returns how many slots the keywords that have moved need.
 inline fn Assignment.set(edit self, uses: Uses, character: u8, number: u32) -> Int {
   change = Int(number) - Int(replace(edit @numbers[character], number))
@@ -144,8 +151,7 @@ fn Board.smallest_number(
   // Two keywords can't meet at a number that's larger than the distance between their slots.
   @stamp += 1
   @ruled_out.grow_to(2 * slot_count + batch_size + 1, 0)
-  meetings = planned.meetings[step.meetings.start..step.meetings.end]
-  rule_out(meetings, planned.members, slots, slot_count, @stamp, edit @ruled_out)
+  rule_out(planned, step, slots, slot_count, @stamp, edit @ruled_out)
   finishes = planned.finishes[step.finishes.start..step.finishes.end]
   @first_free(finishes, planned.members, slots, slot_count)
 }
@@ -153,14 +159,15 @@ fn Board.smallest_number(
 // Marks each number at which a faster keyword would land on a slower one. So that there's no
 // branch, a pair that never meets marks a number that's too low or too high to be tried.
 simd fn rule_out(
-  meetings: [Meeting],
-  members: [u32],
+  planned: Plan,
+  step: Step,
   slots: [Int],
   slot_count: Size,
   stamp: u8,
   edit ruled_out: [u8],
 ) {
-  for meeting in meetings {
+  members = planned.members[..]
+  planned.each_meeting(step, meeting => {
     faster = members[meeting.faster.start..meeting.faster.end]
     slower = members[meeting.slower.start..meeting.slower.end]
     if meeting.gain == 1 {
@@ -178,7 +185,7 @@ simd fn rule_out(
         }
       }
     }
-  }
+  })
 }
 
 // Divides by a multiplication, with the inverse of the divisor's odd part modulo 2^64.

@@ -26,12 +26,8 @@ fn counts(word: Str, chosen: [Position], characters: [u8]) -> List<Int> {
 }
 
 fn assign_all(keywords: [Keyword], counted: Uses) -> Assignment {
-  var assignment = Assignment.new(keywords)
-  var planned = Plan.new()
-  var board = Board.new()
-  var effort = ample()
-  planned.make(counted, counted.characters())
-  assignment.assign(counted, planned, edit board, edit effort)
+  var assignment = Assignment.new(keywords), effort = ample()
+  assignment.assign_all(counted, edit effort)
   assignment
 }
 

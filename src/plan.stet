@@ -8,7 +8,7 @@
 
 import ./uses { Uses }
 
-// A range of `Plan.members`.
+// A range of one of the plan's lists, which is `members` unless a comment names another.
 pub data Span { start: u32, end: u32 }
 
 pub inline fn Span.size(self) -> Int { Int(@end) - Int(@start) }
@@ -27,24 +27,32 @@ pub data Step {
   settled: Size,
   finishes: Span,  // of `Plan.finishes`
   meetings: Span,  // of `Plan.meetings`
+  tiered: Span,    // of `Plan.tiered`
   pair_count: Int,
 }
 
 data Group {
-  span: Span = Span { start: 0, end: 0 },
-  size: u32 = 0,
+  span: Span = Span { start: 0, end: 0 },  // without what has been split off
+  size: u32 = 0,                           // with it
   parent: u32 = 0,
-  sibling: u32 = 0,  // the group that was split off from the parent before this one
-  child: u32 = 0,    // the group that was last split off from this one
-  times: Size = 0,   // how often its members count the character that split it off
+  // the faster group that the same character last split off from the parent, or 0
+  sibling: u32 = 0,
+  child: u32 = 0,   // the group that was last split off from this one
+  times: Size = 0,  // how often its members count the character that split it off
 }
+
+fn Group.members(self) -> Span { Span { start: @span.start, end: @span.start + @size } }
 
 pub type Plan {
   pub readonly steps: List<Step> = [],   // with the last character first
   pub readonly members: List<u32> = [],  // the keywords, with each group's side by side
-  pub readonly meetings: List<Meeting> = [],
   pub readonly finishes: List<Finish> = [],
-  groups: List<Group> = [],
+  meetings: List<Meeting> = [],
+
+  // The groups that have a sibling. Their meetings aren't listed, since there could be one for
+  // nearly every pair of keywords.
+  tiered: List<u32> = [],
+  groups: List<Group> = [],  // The first starts with every keyword, and keeps the settled ones.
   group_of: List<u32> = [],  // for each keyword
 }
 
@@ -54,6 +62,7 @@ pub fn Plan.new() -> Plan { Plan {} }
 pub fn Plan.make(edit self, uses: Uses, order: [u8]) {
   @steps.clear()
   @meetings.clear()
+  @tiered.clear()
   @finishes.clear()
   @groups.clear()
   @groups.push(Group { span: Span { start: 0, end: u32(uses.keyword_count) } })
@@ -67,9 +76,28 @@ pub fn Plan.make(edit self, uses: Uses, order: [u8]) {
 
   @members.grow_to(uses.keyword_count, 0)
   for keyword, group in @group_of {
-    edit free = @groups[group].span.start
-    @members[free] = u32(keyword)
-    free += 1
+    edit end = @groups[group].span.end
+    end -= 1
+    @members[end] = u32(keyword)
+  }
+}
+
+// Visits the pairs that the step has to keep apart, except those of its `finishes`.
+pub inline fn Plan.each_meeting(self, step: Step, visit: fn(Meeting)) {
+  for meeting in @meetings[step.meetings.start..step.meetings.end] { visit(meeting) }
+  for index in @tiered[step.tiered.start..step.tiered.end] {
+    slower = @groups[index]
+    var sibling = slower.sibling
+    while sibling != 0 {
+      faster = @groups[sibling]
+      visit(Meeting {
+        faster: faster.members(),
+        slower: slower.members(),
+        gain: faster.times - slower.times,
+      })
+
+      sibling = faster.sibling
+    }
   }
 }
 
@@ -87,8 +115,12 @@ fn Plan.split(edit self, keywords: [u32], times: Size, first_of_character: Size)
     }
 
     if @groups[parent].child < first_new {
-      sibling = replace(edit @groups[parent].child, u32(@groups.size))
-      @groups.push(Group { parent, sibling, times })
+      last = replace(edit @groups[parent].child, u32(@groups.size))
+      @groups.push(Group {
+        parent,
+        sibling: if last < first_of_character { 0 } else { last },
+        times,
+      })
     }
 
     child = @groups[parent].child
@@ -106,36 +138,26 @@ fn Plan.split(edit self, keywords: [u32], times: Size, first_of_character: Size)
 
 // Lists the meetings of the groups that this character has just split off.
 fn Plan.add_step(edit self, character: u8, first_new: Size) {
-  (first_meeting, first_finish) = (u32(@meetings.size), u32(@finishes.size))
+  (first_meeting, first_finish, first_tiered) = (@meetings.size, @finishes.size, @tiered.size)
   var pair_count = 0
-  for group in @groups[first_new..] {
+  for index in first_new..@groups.size {
+    group = @groups[index]
     rest = @groups[group.parent].span
-    pair_count += group.span.size() * rest.size()
+    pair_count += group.span.size() * Span { start: rest.start, end: group.span.start }.size()
+    if group.sibling != 0 { @tiered.push(u32(index)) }
     if group.parent == 0 {
       @finishes.push(Finish { members: group.span, times: group.times })
     } else if rest.size() > 0 {
       @meetings.push(Meeting { faster: group.span, slower: rest, gain: group.times })
-    }
-
-    var sibling = group.sibling
-    while sibling >= first_new {
-      faster = @groups[sibling]
-      pair_count += faster.span.size() * group.span.size()
-      @meetings.push(Meeting {
-        faster: faster.span,
-        slower: group.span,
-        gain: faster.times - group.times,
-      })
-
-      sibling = faster.sibling
     }
   }
 
   @steps.push(Step {
     character,
     settled: @groups[0].span.end,
-    finishes: Span { start: first_finish, end: u32(@finishes.size) },
-    meetings: Span { start: first_meeting, end: u32(@meetings.size) },
+    finishes: Span { start: u32(first_finish), end: u32(@finishes.size) },
+    meetings: Span { start: u32(first_meeting), end: u32(@meetings.size) },
+    tiered: Span { start: u32(first_tiered), end: u32(@tiered.size) },
     pair_count,
   })
 }

@@ -3,8 +3,7 @@
 import ./effort { Effort, OutOfEffort }
 import ./hash { Hash }
 import ./keywords { Keyword }
-import ./numbers { Assignment, Board }
-import ./plan { Plan }
+import ./numbers { Assignment }
 import ./positions
 import ./shrink
 import ./table { Table }
@@ -22,11 +21,10 @@ pub fn build(keywords: [Keyword], steps: Size) -> Table fails Unseparated {
   var effort = Effort.new(steps)
   chosen = positions.choose(keywords, edit effort)
   counted = Uses.new(keywords, chosen)
-  var assignment = Assignment.new(keywords), planned = Plan.new(), board = Board.new()
-  planned.make(counted, counted.characters())
+  var assignment = Assignment.new(keywords)
 
   // The numbers so far may be enough even if the effort runs out, so the slots decide.
-  assignment.assign(counted, planned, edit board, edit effort) catch OutOfEffort(_) {}
+  assignment.assign_all(counted, edit effort) catch OutOfEffort(_) {}
   crowded = sharing_a_slot(keywords, Hash { positions: chosen, numbers: assignment.numbers })
   if not crowded.is_empty() { fail Unseparated { groups: crowded } }
 
