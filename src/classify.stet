@@ -4,7 +4,7 @@ import ./lines { Lines }
 import ./lookup { Lookup }
 import ./sieve { Sieve }
 import ./table { Table }
-import ./window { Masks, Place, Places, Window, block_size }
+import ./window { Flags, Place, Places, Window }
 import ./words { Alphabet, Cutter, Piece }
 
 pub type Classifier { reserved: Table, alphabet: Alphabet, sieve: Sieve, lookup: Lookup }
@@ -49,12 +49,12 @@ inline fn Classifier.search(
 // Adds the piece's share of the lines. A line that the piece ends in is finished by the next.
 pub fn Classifier.label(self, piece: Piece, edit space: Workspace, edit output: Lines) {
   for at in piece.start..piece.end by window.max_size {
-    var keywords: Masks = [0; window.max_blocks + 1]
+    var is_keyword: Flags = [0; window.max_size + 1]
     @search(piece, at, edit space, (start, _, is_found) => {
-      keywords[start / block_size] |= u64(Int(is_found)) << (start % block_size)
+      is_keyword[start] = u8(Int(is_found))
     })
 
-    output.add(space.window, keywords)
+    output.add(space.window, is_keyword)
   }
 }
 

@@ -4,7 +4,8 @@
 // it, and those 16 bits choose a pattern that a shuffle fills in.
 
 import hint
-import ./window { Masks, Window, block_size }
+import masks
+import ./window { Flags, Window, block_size }
 
 const stride = 8
 const row_size = 32
@@ -87,19 +88,19 @@ pub fn Lines.clear(edit self) { @size = 0 }
 
 const max_block_output = block_size / stride * max_pattern_size + tail_size
 
-// `keywords` has a bit for the first byte of each of the window's keywords.
-pub fn Lines.add(edit self, text: Window, keywords: Masks) {
+// `is_keyword` is 1 at the first byte of each of the window's keywords.
+pub fn Lines.add(edit self, text: Window, is_keyword: Flags) {
   @buffer.grow_to(@size + text.block_count * max_block_output, 0)
-  @size += write(text, keywords, edit @buffer[@size..])
+  @size += write(text, is_keyword, edit @buffer[@size..])
 }
 
 // Returns how many bytes the lines take. What comes after them in `output` may be changed too.
-simd fn write(text: Window, keywords: Masks, edit output: [u8]) -> Size {
+simd fn write(text: Window, is_keyword: Flags, edit output: [u8]) -> Size {
   even_bytes: u64 = 0x00FF_00FF_00FF_00FF
   var size: Size = 0
   for block in 0..text.block_count {
     labeled = text.starts[block]
-    marked = text.follows[block] | keywords[block]
+    marked = text.follows[block] | masks.bitmask_x64(k => is_keyword[block * block_size + k] != 0)
 
     // Each stride's two bytes of bits go side by side, for the even strides and for the odd ones.
     pairs = [

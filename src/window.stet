@@ -21,6 +21,9 @@ pub type Block = [u8; block_size]
 // Bit k of mask b is about the byte at `b * block_size + k`.
 pub type Masks = [u64; max_blocks + 1]
 
+// 1 or 0 for each place. Vectors can test these, but not Bools.
+pub type Flags = [u8; max_size + 1]
+
 pub type Window {
   // One block more than the window's own, so that a word near the end can be read whole.
   pub readonly bytes: [u8; max_size + block_size] = [separator; max_size + block_size],
