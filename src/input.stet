@@ -29,7 +29,7 @@ pub type LargeFile {
   file: io.File,
   start: Size,  // after any byte-order mark
   size: Size,   // when it was opened
-  piece_size: PieceSize,
+  pub readonly piece_size: PieceSize,
   overlap: Size,
 }
 

@@ -82,6 +82,14 @@ pub type Lines { buffer: List<u8> = [], size: Size = 0 }
 
 pub fn Lines.new() -> Lines { Lines {} }
 
+// Has room for the lines of any text of this size, so that it never moves and leaves memory behind.
+// Only the part that's used takes real memory.
+pub fn Lines.with_room_for(text_size: Size) -> Lines {
+  var made = Lines {}
+  made.buffer.reserve_exact(text_size.ceil_div(block_size) * max_block_output)
+  made
+}
+
 pub fn Lines.bytes(self) -> [u8] { @buffer[..@size] }
 
 pub fn Lines.clear(edit self) { @size = 0 }

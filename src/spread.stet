@@ -105,10 +105,10 @@ type Job = piece(Size, Lines) | finished
 
 const has_job = tasks.Notify.new()
 
-fn Queue.new(piece_count: Size, buffer_count: Size) -> Queue {
+fn Queue.new(file: LargeFile, buffer_count: Size) -> Queue {
   Queue {
-    dealer: Dealer { piece_count },
-    spares: List.filled(buffer_count, Lines.new()),
+    dealer: Dealer { piece_count: file.piece_count() },
+    spares: List.filled_by(buffer_count, _ => Lines.with_room_for(file.piece_size)),
     early: List<Lines?>.filled(buffer_count, none),
   }
 }
@@ -144,7 +144,7 @@ fn label_file<E: Copy>(
   print: concurrent fn([u8]) fails E | io.Error,
 ) {
   core_count = cores.count()
-  with Printing = Queue.new(file.piece_count(), core_count + core_count / 2) {
+  with Printing = Queue.new(file, core_count + core_count / 2) {
     cores.each(core_count, _ => {
       var space = Workspace.new(), piece = OwnedPiece {}
       loop {
