@@ -48,11 +48,12 @@ pub fn shrink(keywords: [Keyword], uses: Uses, start: Assignment, edit effort: E
       lane.results.grow_to(round_size, none)
       for index, trial in trials {
         if shares[index] != lane_index { continue }
-        lane.results[index] = some(
-          lane.run(uses, orders, trial, current, edit allowance)
-        ) catch OutOfEffort(_) {
-          none
+        lane.results[index] = none
+        result = lane.run(uses, orders, trial, current, edit allowance) catch OutOfEffort(_) {
+          continue
         }
+
+        lane.results[index] = result
       }
     })
 

@@ -63,7 +63,7 @@ inline fn fold_stream<S: Owned, R: Copy + Owned, E: Copy>(
 }
 
 // A large file isn't left to `cores.fold`, so that each core can keep its memory from piece to
-// piece. That's quicker, and takes half as much of it.
+// piece. That's as quick, and takes half as much of it.
 type Dealer { piece_count: Size, dealt: Size = 0 }
 
 fn Dealer.deal(edit self) -> Size? {

@@ -41,6 +41,14 @@ mkfifo seen
 { cat text; echo ' last_word'; cat seen; } | "$PROGRAM" classify table \
   | { grep -q last_word; : > seen; }
 
+# The search's cores only run in the built program. On any number of them, it has to find the table
+# that the one-by-one search found, before it was tuned.
+awk 'BEGIN { for (i = 1; i <= 500; i++) printf "%s_%x\n", substr("get set is", 1 + i % 3 * 4, 2), i * i * 7919 % 100003 }' > names
+for cores in 1 4; do
+  STET_CORES=$cores "$PROGRAM" build names -o known > summary
+  grep -q '"checksum": 5659714$' known
+done
+
 # A list that's too much for the default effort is given up on, and not searched for ever.
 code=0
 awk 'BEGIN { for (i = 0; i < 500000; i++) print "k" i }' > huge
