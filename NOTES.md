@@ -16,7 +16,9 @@
 ## Other rules
 - A list is UTF-8. Blank lines, the space around a keyword and repeats are ignored, and there are no comments, since `#define` can be a keyword.
 - A list is refused if it has no keywords, or one with a space or a control character inside it.
-- The same keywords and effort always give the same table, whatever the order of the lines.
+- The same keywords and effort always give the same table, whatever the order of the lines or the number of cores.
 - A build that runs out of effort leaves any older table as it was.
 - A byte-order mark at the start of a list or a text is skipped. A text doesn't have to be UTF-8.
 - `--count` leaves out the keywords that don't occur, and lists the commonest first, with ties in byte order.
+- A text file is read as far as it went when it was opened. If it becomes shorter meanwhile, that's an error.
+- The labels come out while a text is still arriving.
