@@ -3,7 +3,6 @@
 // It works on eight bytes at a time, and never on a word. Two bits of each byte say what becomes of
 // it, and those 16 bits choose a pattern that a shuffle fills in.
 
-import hint
 import masks
 import ./window { Flags, Window, block_size }
 
@@ -123,7 +122,6 @@ simd fn write(text: Window, is_keyword: Flags, edit output: [u8]) -> Size {
       from = block * block_size + step * stride
       fill_in(patterns.rows[id], text.bytes_at<16>(from), edit room[at..at + row_size])
       if patterns.sizes[id] > row_size {
-        hint.cold_path()
         fill_in(
           patterns.tails[id],
           text.bytes_at<16>(from),
