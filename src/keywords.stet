@@ -22,6 +22,22 @@ pub const byte_order_mark = "\u{FEFF}"
 // Returns the keywords in sorted order, so that the order of the lines can't change the table.
 // Blank lines and repeats are skipped.
 pub fn parse_list(source: [u8]) -> List<Keyword> {
+  claim if succeeds {
+    every keyword in result {
+      any line in lines_of(source) { line.trim() == keyword.bytes }
+    }
+  }
+
+  claim if succeeds {
+    every line in lines_of(source) {
+      line.trim().is_empty() or any keyword in result { keyword.bytes == line.trim() }
+    }
+  }
+
+  claim if succeeds {
+    every i in 1..result.size { result[i - 1] < result[i] }
+  }
+
   var keywords = List<Keyword>(), line_number = 0
   for line in (source.strip_prefix(byte_order_mark) else source).split('\n') {
     line_number += 1
@@ -34,6 +50,10 @@ pub fn parse_list(source: [u8]) -> List<Keyword> {
   keywords.sort()
   keywords.dedup()
   keywords
+}
+
+spec fn lines_of(source: [u8]) -> [List<u8>] {
+  (source.strip_prefix(byte_order_mark) else source).parts('\n')
 }
 
 test "a list is sorted, without its blank lines, padding and repeats" {

@@ -11,12 +11,28 @@ import ./spread
 import ./table { Table }
 import ./table_file
 
-// A table is only saved once the search has succeeded, and nothing else is ever written.
-claim before io.save(_, file, _) {
-  any search.build(_, _) returned built { file == table_file.encode(built).bytes }
+// A file is only saved where the command line says, and if that isn't the list. It's the table that
+// the search returned for the list that was read, and nothing else is ever written.
+claim before io.save(path, file, _) {
+  any cli.read<Command>(_, _, _, _, _) returned :build(list_file, options) {
+    path == options.out.path()
+      and io.is_same_file(list_file.path(), path) returned false
+      and (any read_whole(from) returned source {
+        from.path() == list_file.path() and is_table_for(file, source, options.effort)
+      })
+  }
 }
 
 claim never uses files except [files.read, io.save]
+
+spec fn is_table_for(file: [u8], source: [u8], effort: Size) -> Bool {
+  any keywords.parse_list(parsed) returned list {
+    parsed == source
+      and (any search.build(searched, steps) returned built {
+        searched == list and steps == effort and file == table_file.encode(built).bytes
+      })
+  }
+}
 
 // Builds a small collision-free table from a list of keywords.
 type Command =
@@ -50,6 +66,11 @@ const piece_size = 64 * 1024
 data Failure { exit: Exit, message: Text }
 
 fn read_whole(file: cli.File) -> List<u8> {
+  claim before io.reader(path) { path == file.path() }
+  claim if succeeds {
+    any io.Reader.read_all(_, _) returned contents { contents == result }
+  }
+
   io.reader(file.path()).read_all() catch e {
     fail Failure { exit: :bad_input, message: e.unquoted() }
   }
