@@ -61,6 +61,27 @@ pub fn character_named(name: Str) -> u8? {
   none
 }
 
+// The build tries every character.
+const are_names_read_back: Bool = check_names()
+
+fn check_names() -> Bool {
+  claim if result {
+    every code in 0..256 { character_named(name_of(u8(code))) == u8(code) }
+  }
+
+  for code in 0..256 {
+    if character_named(name_of(u8(code))) != u8(code) { return false }
+  }
+
+  true
+}
+
+pub proof fn name_reads_back(character: u8) {
+  claim character_named(name_of(character)) == character
+
+  prove are_names_read_back
+}
+
 test "each character has a name of its own" (character: u8) {
   expect character_named(name_of(character)) == character
   expect name_of('a') == "a" and name_of(0xC3) == "0xc3" and character_named("ab") is none

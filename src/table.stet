@@ -34,6 +34,22 @@ pub fn Table.new(take hash: Hash, keywords: [Keyword], slot_count: Size) -> Tabl
   Table { hash, slots }
 }
 
+// Returns none unless each keyword is in the slot that its sum gives.
+pub fn Table.from_slots(take hash: Hash, take slots: List<Keyword?>) -> Table? {
+  claim if result is some(made) { made.hash == old hash and made.slots == old slots }
+  claim if result is none {
+    any slot, held in old slots {
+      held is some(keyword) and (old hash).slot_of(keyword) != slot
+    }
+  }
+
+  for slot, held in slots {
+    if held is some(keyword) and hash.slot_of(keyword) != slot { return none }
+  }
+
+  Table { hash, slots }
+}
+
 pub spec fn Table.holds_exactly(self, keywords: [Keyword]) -> Bool {
   (every keyword in keywords { @slots.has(some(keyword)) })
     and (every held in @slots {

@@ -30,45 +30,137 @@ pub Damaged is Shown {
   }
 }
 
+// Every table can be loaded again, and is then just as it was.
+pub proof fn loads_as_saved(source: Table) {
+  claim if encode(source) returns file {
+    decode(file) returns loaded and loaded.hash == source.hash and loaded.slots == source.slots
+  }
+}
+
 pub fn encode(source: Table) -> Text {
+  claim is_file_for(result, source)
+
+  saved = SavedTable.of(source)
+  file = json.pretty(json.encode(saved)) + "\n"
+  prove json.means_as_saved(file, saved)
+  prove json.unmarked(file) == file.bytes
+  file
+}
+
+pub fn decode(file: [u8]) -> Table fails Damaged {
+  claim every source: Table {
+    if is_file_for(file, source) {
+      succeeds and result.hash == source.hash and result.slots == source.slots
+    }
+  }
+
+  saved = json.decode_saved<SavedTable>(file) catch reason { fail :unreadable(reason) }
+  saved.load()
+}
+
+spec fn is_file_for(file: [u8], source: Table) -> Bool {
+  is_utf8(json.unmarked(file)) and any saved: SavedTable {
+    json.means_as_saved(json.unmarked(file), saved) and saved.describes(source)
+  }
+}
+
+fn SavedTable.of(source: Table) -> SavedTable {
+  claim result.describes(source)
+
   var saved = SavedTable {
     positions: source.hash.positions,
-    numbers: Map(),
+    numbers: by_name(source.hash.numbers),
     slots: source.slots,
     checksum: 0,
   }
 
-  for character, number in source.hash.numbers {
-    if number != 0 { saved.numbers[hash.name_of(u8(character))] = number }
-  }
-
   saved.checksum = saved.expected_checksum()
-  json.pretty(json.encode(saved)) + "\n"
+  saved
 }
 
-pub fn decode(file: [u8]) -> Table fails Damaged {
-  saved = json.decode_saved<SavedTable>(file) catch reason { fail :unreadable(reason) }
-  if saved.checksum != saved.expected_checksum() { fail :wrong_checksum }
+spec fn SavedTable.describes(self, source: Table) -> Bool {
+  @positions == source.hash.positions
+    and are_named(@numbers, source.hash.numbers)
+    and @slots == source.slots
+    and @checksum == @expected_checksum()
+}
 
-  stored = Hash { positions: saved.positions, numbers: numbers_from(saved.numbers) }
-  held = saved.slots.filter_map(slot => slot)
-  loaded = Table.new(stored, held, saved.slots.size) else fail :misplaced_keyword
-  if loaded.slots != saved.slots { fail :misplaced_keyword }
-  loaded
+fn SavedTable.load(self) -> Table fails Damaged {
+  claim if succeeds { @checksum == @expected_checksum() }
+  claim every source: Table {
+    if @describes(source) {
+      succeeds and result.hash == source.hash and result.slots == source.slots
+    }
+  }
+
+  if @checksum != @expected_checksum() { fail :wrong_checksum }
+  stored = Hash { positions: @positions, numbers: numbers_from(@numbers) }
+  Table.from_slots(stored, @slots) else fail :misplaced_keyword
 }
 
 // Without this, damage to a letter that the hash doesn't read would turn a keyword into another
 // word.
 fn SavedTable.expected_checksum(self) -> u32 {
-  crc.crc32(0, json.encode((@positions, @numbers, @slots)))
+  checksum_of(@positions, @numbers.entry_list(), @slots)
+}
+
+// This takes the Map's entries, so that a proof can see that a copy of it has the same checksum.
+fn checksum_of(
+  take positions: List<Position>,
+  numbers: [MapEntry<Text, u32>],
+  take slots: List<Keyword?>,
+) -> u32 {
+  named = Map.of(numbers, entry => (entry.key, entry.value))
+  crc.crc32(0, json.encode((positions, named, slots)))
+}
+
+spec fn are_named(named: Map<Text, u32>, numbers: Numbers) -> Bool {
+  (every name, number in named {
+    hash.character_named(name) is some(character) and numbers[character] == number
+  })
+    and (every character in 0..256 {
+      numbers[character] == 0
+        or any name, _ in named { hash.character_named(name) == u8(character) }
+    })
+}
+
+fn by_name(numbers: Numbers) -> Map<Text, u32> {
+  claim are_named(result, numbers)
+
+  var named = Map<Text, u32>()
+  for character, number in numbers {
+    proof hash.name_reads_back(u8(character))
+    if number != 0 { named[hash.name_of(u8(character))] = number }
+  }
+
+  named
 }
 
 fn numbers_from(named: Map<Text, u32>) -> Numbers fails Damaged {
-  var numbers: Numbers = [0; 256]
-  for name, number in named {
-    character = hash.character_named(name) else fail :unknown_character
-    numbers[character] = number
+  claim every numbers: Numbers {
+    if are_named(named, numbers) { succeeds and result == numbers }
   }
 
-  numbers
+  var found: Numbers = [0; 256]
+  for name, number in named {
+    invariant every numbers: Numbers {
+      if are_named(named, numbers) {
+        (every c in 0..256 { found[c] == 0 or found[c] == numbers[c] })
+          and (every done, _ in named {
+            _rest.has(done) or (hash.character_named(done) is some(c) and found[c] == numbers[c])
+          })
+      }
+    }
+
+    character = hash.character_named(name) else fail :unknown_character
+    found[character] = number
+  }
+
+  prove every numbers: Numbers {
+    if are_named(named, numbers) {
+      every c in 0..256 { found[c] == numbers[c] }
+    }
+  }
+
+  found
 }
