@@ -5,6 +5,17 @@ pub type Keyword = Text where not it.is_empty() and it.chars.all(character => is
 
 fn is_visible(character: Char) -> Bool { character != ' ' and not character.is_unsafe_to_print() }
 
+// Classifying uses these two bytes to mark where a word ends.
+pub proof fn has_no_marker(keyword: Keyword) {
+  claim every byte in keyword.bytes { byte != 0 and byte != '\n' }
+
+  if keyword.bytes.find_where(byte => byte == 0 or byte == '\n') is some(at) {
+    utf8_chars_cut(keyword, at)
+    prove utf8_chars(keyword.bytes[at..])[0] == keyword[at]
+    prove utf8_chars(keyword)[utf8_chars(keyword.bytes[..at]).size] == keyword[at]
+  }
+}
+
 pub type ListError = not_utf8(Int) | not_one_word(Int) | empty
 
 pub ListError is Shown {

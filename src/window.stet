@@ -21,6 +21,10 @@ pub type Block = [u8; block_size]
 // Bit k of mask b is about the byte at `b * block_size + k`.
 pub type Masks = [u64; max_blocks + 1]
 
+pub spec fn has_place(masks: [u64], place: Int) -> Bool {
+  0 <= place < masks.size * block_size and has_bit(masks[place / block_size], place % block_size)
+}
+
 // 1 or 0 for each place. Vectors can test these, but not Bools.
 pub type Flags = [u8; max_size + 1]
 
@@ -31,12 +35,46 @@ pub type Window {
   pub readonly starts: Masks = [0; max_blocks + 1],   // the first byte of each word
   pub readonly follows: Masks = [0; max_blocks + 1],  // its other bytes, and the separator after it
 }
+  claim every byte in @bytes { byte != 0 }
+  claim every mask in @starts { mask & (mask <<% 1) == 0 }
 
 pub fn Window.new() -> Window { Window {} }
+
+// The window has the `size` bytes of the text from `at` on, split into words by the alphabet.
+pub spec fn Window.holds(self, alphabet: Alphabet, text: [u8], at: Int, size: Int) -> Bool {
+  size <= @block_count * block_size
+    and (every place in 0..min(text.size - at + 1, size + block_size) {
+      @bytes[place] == shown_byte(alphabet, text, at + place)
+    })
+    and (every place in 0..@block_count * block_size {
+      has_place(@starts, place) == (place < size and alphabet.starts_word(text, at + place))
+    })
+    and (every place in 0..@block_count * block_size {
+      has_place(@follows, place) == (place < size and alphabet.is_in_word(text, at + place - 1))
+    })
+}
+
+pub spec fn shown_byte(alphabet: Alphabet, text: [u8], at: Int) -> u8 {
+  if alphabet.is_in_word(text, at) { text[at] } else { separator }
+}
+
+spec fn Window.has_blocks(self, alphabet: Alphabet, text: [u8], at: Int, count: Int) -> Bool {
+  count <= max_blocks + 1
+    and (every place in 0..count * block_size {
+      @bytes[place] == shown_byte(alphabet, text, at + place)
+    })
+    and (every place in 0..count * block_size {
+      has_place(@starts, place) == alphabet.starts_word(text, at + place)
+    })
+    and (every place in 0..count * block_size {
+      has_place(@follows, place) == alphabet.is_in_word(text, at + place - 1)
+    })
+}
 
 // Loads as much of the piece as fits, from `at` on.
 pub simd fn Window.load(edit self, alphabet: Alphabet, piece: Piece, at: Size) {
   require piece.start <= at < piece.end
+  claim @holds(alphabet, piece.text, at, min(piece.end - at, max_size))
 
   size = min(piece.end - at, max_size)
   block_count = size.ceil_div(block_size)
@@ -45,6 +83,9 @@ pub simd fn Window.load(edit self, alphabet: Alphabet, piece: Piece, at: Size) {
   var previous = u64(Int(at > 0 and alphabet.has(piece.text[at - 1])))
   var block: Block = [separator; block_size]
   for index in 0..whole_blocks {
+    invariant @has_blocks(alphabet, piece.text, at, index)
+    invariant previous == Int(alphabet.is_in_word(piece.text, at + index * block_size - 1))
+
     for k in 0..block_size { block[k] = text[index * block_size + k] }
     previous = @load_block(index, block, alphabet.matches(block), previous)
   }
@@ -70,8 +111,48 @@ inline fn Window.load_block(
   matches: Block,
   previous: u64,
 ) -> u64 {
+  spec first = index * block_size
+  proved require previous <= 1
+  proved require every k in 0..block_size { matches[k] == 0 or block[k] != 0 }
+  claim result == Int(matches[block_size - 1] != 0)
+  claim every place, byte in @bytes {
+    k = place - first
+    byte
+      == if not (0 <= k < block_size) {
+        (old @bytes)[place]
+      } else if matches[k] != 0 {
+        block[k]
+      } else {
+        separator
+      }
+  }
+
+  claim every place in 0..max_size + block_size {
+    k = place - first
+    has_place(@follows, place)
+      == if not (0 <= k < block_size) {
+        has_place(old @follows, place)
+      } else if k == 0 {
+        previous == 1
+      } else {
+        matches[k - 1] != 0
+      }
+  }
+
+  claim every place in 0..max_size + block_size {
+    k = place - first
+    has_place(@starts, place)
+      == if 0 <= k < block_size {
+        matches[k] != 0 and not has_place(@follows, place)
+      } else {
+        has_place(old @starts, place)
+      }
+  }
+
   var in_word = u64(0)
   for k in 0..block_size {
+    invariant every j in 0..block_size { has_bit(in_word, j) == (j < k and matches[j] != 0) }
+
     in_word |= if matches[k] != 0 { u64(1) << k } else { 0 }
   }
 

@@ -3,7 +3,7 @@
 // A word is a longest run of letters, digits, underscores and bytes that aren't ASCII, and of any
 // other character that's in a keyword. So if "font-size" is a keyword, "font-sizes" is one word.
 
-import ./keywords { Keyword }
+import ./keywords { Keyword, has_no_marker }
 
 // The characters that a word can have.
 pub type Alphabet {
@@ -11,16 +11,49 @@ pub type Alphabet {
   // shuffle looks up many characters at once.
   ascii: [u8; 16],
 }
+  claim not is_listed(@ascii, 0) and not is_listed(@ascii, '\n')
+
+spec fn is_listed(ascii: [u8; 16], character: u8) -> Bool {
+  character < 128 and (ascii[character & 15] >> (character >> 4)) & 1 == 1
+}
+
+pub spec fn Alphabet.is_for(self, keywords: [Keyword]) -> Bool {
+  every character: u8 {
+    @has(character)
+      == (character is 'a'..='z' | 'A'..='Z' | '0'..='9' | '_' | 128..=255
+        or any keyword in keywords { keyword.bytes.has(character) })
+  }
+}
 
 pub fn Alphabet.new(keywords: [Keyword]) -> Alphabet {
+  claim result.is_for(keywords)
+
   var ascii = [u8(0); 16]
   usual = List.filled_by(128, i => u8(i)).filter(c => c.is_letter() or c.is_digit() or c == '_')
   add_characters(edit ascii, usual)
-  for keyword in keywords { add_characters(edit ascii, keyword) }
+  prove every c: u8 {
+    usual.has(c) == (c is 'a'..='z' | 'A'..='Z' | '0'..='9' | '_')
+  }
+
+  for done, keyword in keywords {
+    invariant not is_listed(ascii, 0) and not is_listed(ascii, '\n')
+    invariant every c: u8 {
+      is_listed(ascii, c)
+        == (c < 128 and (usual.has(c) or any i in 0..done { keywords[i].bytes.has(c) }))
+    }
+
+    proof has_no_marker(keyword)
+    add_characters(edit ascii, keyword)
+  }
+
   Alphabet { ascii }
 }
 
 fn add_characters(edit ascii: [u8; 16], characters: [u8]) {
+  claim every c: u8 {
+    is_listed(ascii, c) == (is_listed(old ascii, c) or (c < 128 and characters.has(c)))
+  }
+
   for character in characters {
     if character < 128 { ascii[character & 15] |= u8(1) << (character >> 4) }
   }
@@ -32,6 +65,8 @@ pub fn Alphabet.has(self, character: u8) -> Bool {
 
 // Returns 0 in place of each byte that can't be in a word, and something else for the others.
 pub inline fn Alphabet.matches(self, block: [u8; 64]) -> [u8; 64] {
+  claim every k in 0..64 { (result[k] != 0) == @has(block[k]) }
+
   row_bit: [u8; 16] = [1, 2, 4, 8, 16, 32, 64, 128, 0, 0, 0, 0, 0, 0, 0, 0]
   var matches = [u8(0); 64]
   for k in 0..64 {
@@ -39,6 +74,15 @@ pub inline fn Alphabet.matches(self, block: [u8; 64]) -> [u8; 64] {
   }
 
   matches
+}
+
+// The text is taken to have no words before its start or after its end.
+pub spec fn Alphabet.is_in_word(self, text: [u8], at: Int) -> Bool {
+  0 <= at < text.size and @has(text[at])
+}
+
+pub spec fn Alphabet.starts_word(self, text: [u8], at: Int) -> Bool {
+  @is_in_word(text, at) and not @is_in_word(text, at - 1)
 }
 
 // A part of a text that can be classified by itself: the bytes from `start` to `end`. Around them
