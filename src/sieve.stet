@@ -5,30 +5,58 @@
 
 import masks
 import ./keywords { Keyword }
-import ./window { Block, Masks, Places, Window, block_size, max_blocks, separator }
+import ./window {
+  Block, Masks, Places, Window, block_size, has_place, is_spaced, max_blocks, separator,
+}
 
 const depth = 4
 const table_size = 64
 
+type Tables = [[u8; table_size]; depth]
+type Entry = u8 where it < table_size
+type Entries = [Entry; depth]  // a word's entry in each table
+
 // The keywords are dealt into 8 buckets by their first byte, and each entry has a bit for each
 // bucket. A word passes if some bucket's bit is set in all of its entries.
-pub type Sieve { tables: [[u8; table_size]; depth] }
+pub type Sieve { tables: Tables }
+
+pub spec fn Sieve.admits(self, word: [u8]) -> Bool { passes(@tables, entries_of(word)) }
+
+spec fn passes(tables: Tables, entries: Entries) -> Bool {
+  [a, b, c, d] = entries
+  tables[0][a] & tables[1][b] & tables[2][c] & tables[3][d] != 0
+}
 
 pub fn Sieve.new(keywords: [Keyword]) -> Sieve {
+  claim every keyword in keywords { result.admits(keyword) }
+
   buckets = deal(keywords)
   var tables = [[u8(0); table_size]; depth]
-  for keyword in keywords {
-    byte_at = [0, 1, 2, 3].map(index => keyword.get(index) else separator)
-    entries = entries_for(byte_at[0], byte_at[1], byte_at[2], byte_at[3])
-    for level, entry in entries { tables[level][entry] |= buckets[entries[0]] }
+  for done, keyword in keywords {
+    invariant every i in 0..done { passes(tables, entries_of(keywords[i])) }
+
+    entries = entries_of(keyword)
+    set_bucket(edit tables, entries, buckets[entries[0]])
   }
 
   Sieve { tables }
 }
 
+fn set_bucket(edit tables: Tables, entries: Entries, bucket: u8) {
+  proved require bucket != 0
+  claim passes(tables, entries)
+  claim every other: Entries {
+    if passes(old tables, other) { passes(tables, other) }
+  }
+
+  for level, entry in entries { tables[level][entry] |= bucket }
+}
+
 // Returns a bucket's bit for each entry of the first table, so that the buckets are about even.
 fn deal(keywords: [Keyword]) -> [u8; table_size] {
-  var counts = [0; table_size], loads = [0; 8], buckets = [u8(0); table_size]
+  claim every bucket in result { bucket != 0 }
+
+  var counts = [0; table_size], loads = [0; 8], buckets = [u8(1); table_size]
   for keyword in keywords { counts[keyword[0] % table_size] += 1 }
   for entry in List.filled_by(table_size, entry => entry).sorted_by(entry => -counts[entry]) {
     emptiest = loads.find_min_by(load => load) else panic("there are buckets")
@@ -39,8 +67,17 @@ fn deal(keywords: [Keyword]) -> [u8; table_size] {
   buckets
 }
 
+fn entries_of(word: [u8]) -> Entries {
+  entries_for(
+    word.get(0) else separator,
+    word.get(1) else separator,
+    word.get(2) else separator,
+    word.get(3) else separator,
+  )
+}
+
 // Hashes each prefix of the word that starts with these bytes, ignoring what's after its separator.
-inline fn entries_for(first: u8, second: u8, third: u8, fourth: u8) -> [u8; depth] {
+inline fn entries_for(first: u8, second: u8, third: u8, fourth: u8) -> Entries {
   own_third = if second == separator { separator } else { third }
   own_fourth = if own_third == separator { separator } else { fourth }
   of_two = first +% first +% second
@@ -51,15 +88,54 @@ inline fn entries_for(first: u8, second: u8, third: u8, fourth: u8) -> [u8; dept
 
 // Lists the window's words that may be keywords.
 pub fn Sieve.sift(self, text: Window, edit candidates: Places) {
+  spec size = text.block_count * block_size
+  claim candidates.is_ascending()
+  claim every place in candidates.all() { place < size and has_place(text.starts, place) }
+  claim every start in 0..size {
+    every keyword: Keyword {
+      if has_place(text.starts, start) and text.shows(start, keyword) and @admits(keyword) {
+        any place in candidates.all() { place == start }
+      }
+    }
+  }
+
+  claim never panics
+  claim never allocates
+
   var passed: Masks = [0; max_blocks + 1]
   @mark(text, edit passed)
   candidates.list(passed[..text.block_count])
 }
 
+spec fn Sieve.passes_at(self, text: Window, at: Int) -> Bool {
+  0 <= at < window.max_size
+    and passes(
+      @tables,
+      entries_for(text.bytes[at], text.bytes[at + 1], text.bytes[at + 2], text.bytes[at + 3]),
+    )
+}
+
+spec fn Sieve.has_marked(self, text: Window, passed: Masks, block_count: Int) -> Bool {
+  block_count <= max_blocks
+    and (every block in 0..block_count { is_spaced(passed[block]) })
+    and (every at in 0..block_count * block_size {
+      has_place(passed, at) == (has_place(text.starts, at) and @passes_at(text, at))
+    })
+}
+
 simd fn Sieve.mark(self, text: Window, edit passed: Masks) {
+  claim @has_marked(text, passed, text.block_count)
+  claim never panics
+
   for block in 0..text.block_count {
+    invariant @has_marked(text, passed, block)
+
     var buckets: Block = [0; block_size]
     for k in 0..block_size {
+      invariant every j in 0..k {
+        (buckets[j] != 0) == @passes_at(text, block * block_size + j)
+      }
+
       at = block * block_size + k
       [a, b, c, d] =
         entries_for(text.bytes[at], text.bytes[at + 1], text.bytes[at + 2], text.bytes[at + 3])

@@ -3,6 +3,8 @@
 
 import ./words { Alphabet, Piece }
 
+part proofs/window
+
 pub const block_size = 64
 
 // A window is small, so that each pass over it finds it in the processor's nearest cache.
@@ -25,6 +27,9 @@ pub spec fn has_place(masks: [u64], place: Int) -> Bool {
   0 <= place < masks.size * block_size and has_bit(masks[place / block_size], place % block_size)
 }
 
+// No two bits are side by side, as no two words start side by side.
+pub spec fn is_spaced(mask: u64) -> Bool { mask & (mask <<% 1) == 0 }
+
 // 1 or 0 for each place. Vectors can test these, but not Bools.
 pub type Flags = [u8; max_size + 1]
 
@@ -36,7 +41,7 @@ pub type Window {
   pub readonly follows: Masks = [0; max_blocks + 1],  // its other bytes, and the separator after it
 }
   claim every byte in @bytes { byte != 0 }
-  claim every mask in @starts { mask & (mask <<% 1) == 0 }
+  claim every mask in @starts { is_spaced(mask) }
 
 pub fn Window.new() -> Window { Window {} }
 
@@ -58,17 +63,11 @@ pub spec fn shown_byte(alphabet: Alphabet, text: [u8], at: Int) -> u8 {
   if alphabet.is_in_word(text, at) { text[at] } else { separator }
 }
 
-spec fn Window.has_blocks(self, alphabet: Alphabet, text: [u8], at: Int, count: Int) -> Bool {
-  count <= max_blocks + 1
-    and (every place in 0..count * block_size {
-      @bytes[place] == shown_byte(alphabet, text, at + place)
-    })
-    and (every place in 0..count * block_size {
-      has_place(@starts, place) == alphabet.starts_word(text, at + place)
-    })
-    and (every place in 0..count * block_size {
-      has_place(@follows, place) == alphabet.is_in_word(text, at + place - 1)
-    })
+// The window has this word and then a separator at this place, as far as a block's length goes.
+pub spec fn Window.shows(self, place: Int, word: [u8]) -> Bool {
+  0 <= place <= max_size and every k in 0..min(word.size + 1, block_size) {
+    @bytes[place + k] == (word.get(k) else separator)
+  }
 }
 
 // Loads as much of the piece as fits, from `at` on.
@@ -193,8 +192,31 @@ pub inline fn Places.all(self) -> [Place] {
   @items[..@size]
 }
 
+pub spec fn Places.is_ascending(self) -> Bool { is_ascending(@all()) }
+
+spec fn is_ascending(places: [Place]) -> Bool {
+  every j in 0..places.size {
+    every i in 0..j { places[i] < places[j] }
+  }
+}
+
+// These are the places of just the bits that are set, in order.
+spec fn are_places_in(places: [Place], masks: [u64], block_count: Int) -> Bool {
+  is_ascending(places)
+    and (every place in places { place < block_count * block_size and has_place(masks, place) })
+    and (every set in 0..block_count * block_size {
+      if has_place(masks, set) {
+        any place in places { place == set }
+      }
+    })
+}
+
 // Lists the set bits of the masks.
 pub fn Places.list(edit self, masks: [u64]) {
+  proved require masks.size <= max_blocks and every mask in masks { is_spaced(mask) }
+  claim are_places_in(@all(), masks, masks.size)
+  claim never panics
+
   match 2 * count_bits(masks) / max(masks.size, 1) {
     0..=2 => @list_by<3>(masks)
     3..=5 => @list_by<5>(masks)
@@ -207,24 +229,61 @@ pub fn Places.list(edit self, masks: [u64]) {
 // places as a mask usually has, and the next mask's overwrite those that weren't real.
 simd fn Places.list_by<usual>(edit self, masks: [u64]) {
   require masks.size <= max_blocks
+  proved require every mask in masks { is_spaced(mask) }
+  claim are_places_in(@all(), masks, masks.size)
+  claim never panics
 
   var size = 0
   for index, bits in masks {
-    var mask = bits
-    edit places = @items[size..size + block_size]
-    size += mask.count_ones()
-    for k in 0..usual { places[k] = take_place(index, edit mask) }
-    var done = usual
-    while mask != 0 {
-      for k in 0..4 { places[done + k] = take_place(index, edit mask) }
-      done += 4
-    }
+    invariant 0 <= size <= index * (block_size / 2)
+    invariant are_places_in(@items[..size], masks, index)
+
+    spec before = @items[..size]
+    proof half_the_bits_at_most(bits)
+    list_block<usual>(index, bits, edit @items[size..size + block_size])
+    size += bits.count_ones()
+    proof one_more_block(before, @items[..size], masks, index)
   }
 
   @size = size
 }
 
+inline fn list_block<usual>(block: Int, bits: u64, edit places: [Place]) {
+  proved require 0 <= block < max_blocks and places.size == block_size
+  proved require bits.count_ones() <= block_size / 2
+  claim every i, bit in set_bits(bits) { places[i] == block * block_size + bit }
+  claim never panics
+
+  var mask = bits
+  for k in 0..usual {
+    invariant has_taken(k, block, bits, mask, places)
+
+    places[k] = take_place(block, edit mask)
+  }
+
+  var done = usual
+  while mask != 0 {
+    invariant has_taken(done, block, bits, mask, places)
+
+    prove done < block_size / 2
+    for k in 0..4 {
+      invariant has_taken(done + k, block, bits, mask, places)
+
+      places[done + k] = take_place(block, edit mask)
+    }
+
+    done += 4
+  }
+}
+
 inline fn take_place(block: Int, edit mask: u64) -> Place {
+  spec bits = set_bits(old mask)
+  claim if bits.size == 0 {
+    mask == 0
+  } else {
+    result == block * block_size + bits[0] and set_bits(mask) == bits[1..]
+  }
+
   place = block * block_size + mask.trailing_zeros()
   mask &= mask -% 1
   Place(place)

@@ -1,0 +1,77 @@
+// What the proofs in window.stet need.
+
+part of window
+
+// The first `count` blocks have been loaded.
+spec fn Window.has_blocks(self, alphabet: Alphabet, text: [u8], at: Int, count: Int) -> Bool {
+  count <= max_blocks + 1
+    and (every place in 0..count * block_size {
+      @bytes[place] == shown_byte(alphabet, text, at + place)
+    })
+    and (every place in 0..count * block_size {
+      has_place(@starts, place) == alphabet.starts_word(text, at + place)
+    })
+    and (every place in 0..count * block_size {
+      has_place(@follows, place) == alphabet.is_in_word(text, at + place - 1)
+    })
+}
+
+// The indexes of a mask's set bits, from the lowest.
+spec fn set_bits(mask: u64) -> [Int] {
+  decreases mask
+  claim result.size == mask.count_ones()
+  claim (result.size == 0) == (mask == 0)
+  claim every bit in result { has_bit(mask, bit) }
+  claim every bit in 0..64 {
+    if has_bit(mask, bit) { result.has(bit) }
+  }
+
+  claim every j in 0..result.size {
+    every i in 0..j { result[i] < result[j] }
+  }
+
+  if mask == 0 { return [] }
+  proof clearing_the_lowest_bit(mask)
+  [mask.trailing_zeros()] + set_bits(mask & (mask -% 1))
+}
+
+proof fn clearing_the_lowest_bit(mask: u64) {
+  require mask != 0
+
+  spec rest = mask & (mask -% 1)
+  claim rest < mask
+  claim rest.count_ones() == mask.count_ones() - 1
+  claim has_bit(mask, mask.trailing_zeros())
+  claim every bit in 0..64 {
+    if has_bit(mask, bit) { bit >= mask.trailing_zeros() }
+  }
+
+  claim every bit in 0..64 {
+    has_bit(rest, bit) == (has_bit(mask, bit) and bit != mask.trailing_zeros())
+  }
+}
+
+proof fn half_the_bits_at_most(mask: u64) {
+  require is_spaced(mask)
+  claim mask.count_ones() <= block_size / 2
+}
+
+// The first `count` of the bits, if there are that many, have gone from the mask to the places.
+spec fn has_taken(count: Int, block: Int, bits: u64, mask: u64, places: [Place]) -> Bool {
+  all = set_bits(bits)
+  taken = min(count, all.size)
+  0 <= taken <= places.size
+    and set_bits(mask) == all[taken..]
+    and every i in 0..taken { places[i] == block * block_size + all[i] }
+}
+
+proof fn one_more_block(before: [Place], after: [Place], masks: [u64], block: Int) {
+  require 0 <= block < masks.size and are_places_in(before, masks, block)
+  require after.size == before.size + set_bits(masks[block]).size
+  require every i, place in before { after[i] == place }
+  require every i, bit in set_bits(masks[block]) {
+    after[before.size + i] == block * block_size + bit
+  }
+
+  claim are_places_in(after, masks, block + 1)
+}
