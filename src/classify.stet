@@ -1,10 +1,10 @@
 // The two reports on a text's words: a line for each word, or a count for each keyword.
 
 import ./lines { Lines }
-import ./lookup { Lookup }
+import ./lookup { Lookup, Match }
 import ./sieve { Sieve }
 import ./table { Table }
-import ./window { Flags, Place, Places, Window }
+import ./window { Flags, Places, Window }
 import ./words { Alphabet, Cutter, Piece }
 
 pub type Classifier { reserved: Table, alphabet: Alphabet, sieve: Sieve, lookup: Lookup }
@@ -26,35 +26,58 @@ pub fn Workspace.new() -> Workspace {
   Workspace { window: Window.new(), candidates: Places.new(), scratch: lookup.Scratch.new() }
 }
 
-// Loads the piece's window that starts `at`, and calls `visit` as `Lookup.find_short` does, for at
-// least the keywords in it.
-inline fn Classifier.search(
-  self,
-  piece: Piece,
-  at: Size,
-  edit space: Workspace,
-  visit: fn(Place, Size, Bool),
-) {
+// Loads the piece's window that starts `at`, and gets its candidates ready to be looked up.
+fn Classifier.prepare(self, piece: Piece, at: Size, edit space: Workspace) {
   space.window.load(@alphabet, piece, at)
   @sieve.sift(space.window, edit space.candidates)
-  @lookup.find_short(space.window, space.candidates, edit space.scratch, visit)
-  if @lookup.longest < lookup.row_size { return }
-  space.scratch.each_long(space.candidates, start => {
-    rest = piece.text[at + start..].first_items(@lookup.longest + 1)
-    word = rest[..rest.find_where(byte => not @alphabet.has(byte)) else rest.size]
-    if @reserved.find(word) is some(slot) { visit(start, @lookup.number_in(slot), true) }
-  })
+  @lookup.add_up(space.window, space.candidates, edit space.scratch)
+}
+
+// Looks up one of the prepared window's candidates.
+inline fn Classifier.find(self, text: [u8], at: Size, space: Workspace, index: Size) -> Match {
+  start = space.candidates.all()[index]
+  @lookup.find_short(space.window, start, space.scratch, index) else @find_long(text, at + start)
+}
+
+fn Classifier.find_long(self, text: [u8], start: Size) -> Match {
+  rest = text[start..].first_items(@lookup.longest + 1)
+  word = rest[..rest.find_where(byte => not @alphabet.has(byte)) else rest.size]
+  slot = @reserved.find(word) else return Match { number: @lookup.keywords.size, is_found: false }
+  Match { number: @lookup.number_in(slot), is_found: true }
 }
 
 // Adds the piece's share of the lines. A line that the piece ends in is finished by the next.
 pub fn Classifier.label(self, piece: Piece, edit space: Workspace, edit output: Lines) {
   for at in piece.start..piece.end by window.max_size {
     var is_keyword: Flags = [0; window.max_size + 1]
-    @search(piece, at, edit space, (start, _, is_found) => {
-      is_keyword[start] = u8(Int(is_found))
-    })
-
+    @prepare(piece, at, edit space)
+    @flag_keywords(piece.text, at, space, edit is_keyword)
     output.add(space.window, is_keyword)
+  }
+}
+
+simd fn Classifier.flag_keywords(
+  self,
+  text: [u8],
+  at: Size,
+  space: Workspace,
+  edit is_keyword: Flags,
+) {
+  for index, start in space.candidates.all() {
+    is_keyword[start] = u8(Int(@find(text, at, space, index).is_found))
+  }
+}
+
+simd fn Classifier.count_keywords(
+  self,
+  text: [u8],
+  at: Size,
+  space: Workspace,
+  edit by_number: [Int],
+) {
+  for index in 0..space.candidates.all().size {
+    Match { number, is_found } = @find(text, at, space, index)
+    by_number[number] += Int(is_found)
   }
 }
 
@@ -70,11 +93,8 @@ pub fn Counts.new(classifier: Classifier) -> Counts {
 // Counts the words that start in the piece.
 pub fn Counts.add(edit self, classifier: Classifier, piece: Piece, edit space: Workspace) {
   for at in piece.start..piece.end by window.max_size {
-    edit by_number = @by_number[..]
-    classifier.search(piece, at, edit space, (_, number, is_found) => {
-      by_number[number] += Int(is_found)
-    })
-
+    classifier.prepare(piece, at, edit space)
+    classifier.count_keywords(piece.text, at, space, edit @by_number)
     @words += space.window.word_count()
   }
 }

@@ -103,15 +103,8 @@ pub type Scratch {
 
 pub fn Scratch.new() -> Scratch { Scratch {} }
 
-// Calls `visit` with each short word's place, a number from 0 to `keywords.size`, and whether the
-// word is the keyword with that number.
-pub inline fn Lookup.find_short(
-  self,
-  text: Window,
-  words: Places,
-  edit scratch: Scratch,
-  visit: fn(Place, Size, Bool),
-) {
+// Works out the slot of each short word, for `find_short`.
+pub fn Lookup.add_up(self, text: Window, words: Places, edit scratch: Scratch) {
   for index, group in @groups {
     group.pick(text, words, edit scratch)
     word_count = words.all().size
@@ -124,8 +117,6 @@ pub inline fn Lookup.find_short(
       else => group.add<group_size>(word_count, beyond, edit scratch, length_of)
     }
   }
-
-  @compare(text, words, scratch, visit)
 }
 
 simd fn Group.pick(self, text: Window, words: Places, edit scratch: Scratch) {
@@ -167,30 +158,30 @@ simd fn Group.add<count>(
   }
 }
 
-// This has the one full string comparison of a short word's lookup.
-simd fn Lookup.compare(
+// The only keyword that a word could be, or `keywords.size` for none, and whether it is.
+pub data Match { number: Size, is_found: Bool }
+
+// Looks up the word at this index of those that were added up. Returns none if it isn't short.
+pub inline fn Lookup.find_short(
   self,
   text: Window,
-  words: Places,
+  start: Place,
   scratch: Scratch,
-  visit: fn(Place, Size, Bool),
-) {
-  for i, start in words.all() {
-    separators = scratch.separators[i]
-    if separators == 0 { continue }
-    number = Int(@numbers[scratch.sums[i]])
-    keyword = @rows[number]
-    word = text.bytes_at<row_size>(start)
-    through_separator = separators ^ (separators - 1)
-    visit(start, number, masks.bitmask_x32(k => word[k] == keyword[k]) == through_separator)
+  index: Size,
+) -> Match? {
+  separators = scratch.separators[index]
+  if separators == 0 { return none }
+  number = Int(@numbers[scratch.sums[index]])
+  Match {
+    number,
+    is_found: is_same_word(@rows[number], text.bytes_at<row_size>(start), separators),
   }
 }
 
-// Calls `visit` with the place of each word that `find_short` has just passed over.
-pub inline fn Scratch.each_long(self, words: Places, visit: fn(Place)) {
-  for i, start in words.all() {
-    if @separators[i] == 0 { visit(start) }
-  }
+// The one full string comparison of a short word's lookup.
+inline fn is_same_word(keyword: Row, word: Row, separators: u32) -> Bool {
+  through_separator = separators ^ (separators - 1)
+  masks.bitmask_x32(k => word[k] == keyword[k]) == through_separator
 }
 
 pub fn Lookup.number_in(self, slot: Size) -> Size { @numbers[slot] }
