@@ -26,6 +26,12 @@ pub fn Workspace.new() -> Workspace {
   Workspace { window: Window.new(), candidates: Places.new(), scratch: lookup.Scratch.new() }
 }
 
+spec fn Classifier.has_added_up(self, space: Workspace) -> Bool {
+  every index, start in space.candidates.all() {
+    @lookup.has_added_up(space.window, start, space.scratch, index)
+  }
+}
+
 // Loads the piece's window that starts `at`, and gets its candidates ready to be looked up.
 fn Classifier.prepare(self, piece: Piece, at: Size, edit space: Workspace) {
   space.window.load(@alphabet, piece, at)
@@ -35,6 +41,8 @@ fn Classifier.prepare(self, piece: Piece, at: Size, edit space: Workspace) {
 
 // Looks up one of the prepared window's candidates.
 inline fn Classifier.find(self, text: [u8], at: Size, space: Workspace, index: Size) -> Match {
+  proved require @has_added_up(space)
+
   start = space.candidates.all()[index]
   @lookup.find_short(space.window, start, space.scratch, index) else @find_long(text, at + start)
 }
@@ -63,6 +71,8 @@ simd fn Classifier.flag_keywords(
   space: Workspace,
   edit is_keyword: Flags,
 ) {
+  proved require @has_added_up(space)
+
   for index, start in space.candidates.all() {
     is_keyword[start] = u8(Int(@find(text, at, space, index).is_found))
   }
@@ -75,6 +85,8 @@ simd fn Classifier.count_keywords(
   space: Workspace,
   edit by_number: [Int],
 ) {
+  proved require @has_added_up(space)
+
   for index in 0..space.candidates.all().size {
     Match { number, is_found } = @find(text, at, space, index)
     by_number[number] += Int(is_found)

@@ -38,7 +38,7 @@ pub inline fn Hash.slot_of(self, word: [u8]) -> i128 {
 }
 
 // What one position adds to a word's slot.
-spec fn term(position: Position, numbers: Numbers, word: [u8]) -> Int {
+pub spec fn term(position: Position, numbers: Numbers, word: [u8]) -> Int {
   if 0 <= position.offset < word.size {
     numbers[word[position.offset]] * position.weight
   } else if 1 <= -position.offset <= word.size {

@@ -2,10 +2,12 @@
 // one comparison, but in passes that have no branch that depends on a word.
 
 import masks
-import ./hash { Hash }
-import ./keywords { Keyword }
+import ./hash { Hash, Numbers, Position }
+import ./keywords { Keyword, has_no_marker }
 import ./table { Table }
 import ./window { Place, Places, Window, max_words, separator }
+
+part proofs/lookup
 
 // A *short* word fits in a row with its separator. Longer ones are left to `Table.find`.
 pub const row_size = 32
@@ -16,19 +18,29 @@ type Row = [u8; row_size]
 const group_size = 8
 const half_size = row_size / 2
 type Half = [u8; half_size]
+type Indexes = [[Half; 2]; row_size + 1]
 
 // In a shuffle, this index picks a 0, which is never a word's character.
 const nothing = u8(128)
 
 type Group {
-  count: Int,
+  count: Int where 0 <= it <= group_size,
 
   // For each length and each half of a row, the index of each position that's in that half.
-  indexes: [[Half; 2]; row_size + 1] = [[[nothing; half_size]; 2]; row_size + 1],
+  indexes: Indexes = [[[nothing; half_size]; 2]; row_size + 1],
 
   // For each position, what each character adds to the sum.
   terms: [[Size; 256]; group_size] = [[0; 256]; group_size],
 }
+  // Nothing is picked from beyond a word's end, or for a position that the group doesn't have.
+  claim every size in 0..=row_size {
+    every half in 0..2 {
+      every k, index in @indexes[size][half] {
+        index == nothing or (k < @count and index < half_size and half * half_size + index < size)
+      }
+    }
+  }
+  claim every terms in @terms { terms[0] == 0 }
 
 // A table, laid out for these passes. A keyword's *number* is its index in `keywords`.
 pub type Lookup {
@@ -44,54 +56,183 @@ pub type Lookup {
   // rows of the long keywords, and the last one, have only zeros.
   rows: List<Row>,
 } where numbers.size > 0 and rows.size == keywords.size + 1
-
-pub fn Lookup.new(source: Table) -> Lookup {
-  keywords = source.keywords()
-  var numbers = List.filled(source.slots.size + 1, u32(keywords.size))
-  var rows = List<Row>.filled(keywords.size + 1, [0; row_size]), number = 0
-  for slot, held in source.slots {
-    keyword = held else continue
-    numbers[slot] = u32(number)
+  claim @groups.size > 0
+  claim every number in @numbers { number <= @keywords.size }
+  claim every number, row in @rows { is_row_for(row, @keywords.get(number)) }
+  claim every keyword in @keywords { keyword.size <= @longest }
+  claim every number, keyword in @keywords {
     if keyword.size < row_size {
-      rows[number][..keyword.size].copy_from(keyword)
-      rows[number][keyword.size] = separator
+      @numbers.get(sum_for(@groups, keyword)) is some(found) and found == number
     }
-
-    number += 1
   }
 
-  longest = keywords.map(keyword => keyword.size).max() else 0
-  Lookup { keywords, longest, groups: groups_for(source.hash, source.slots.size), numbers, rows }
+// The groups give every short word the table's own sum, if that's a slot, and otherwise no slot.
+spec fn has_same_sums(groups: [Group], function: Hash, slot_count: Int) -> Bool {
+  every word: List<u8> {
+    if is_short(word) {
+      min(sum_for(groups, word), slot_count) == min(function.slot_of(word), slot_count)
+    }
+  }
 }
 
-// Returns at least one group. A term that's beyond the table is given as `slot_count`.
-fn groups_for(function: Hash, slot_count: Size) -> List<Group> {
-  var groups: List<Group> = [Group { count: 0 }]
-  for offset in 1 - row_size..row_size - 1 {
-    var weight = i128(0)
-    for position in function.positions {
-      if position.offset == offset { weight += position.weight }
-    }
+// It has the table's keywords, each once, and knows the number of the one in each slot.
+pub spec fn Lookup.is_for(self, source: Table) -> Bool {
+  source.holds_exactly(@keywords)
+    and (every j in 0..@keywords.size {
+      every i in 0..j { @keywords[i] != @keywords[j] }
+    })
+    and @numbers.size == source.slots.size + 1
+    and (every slot, held in source.slots { @keywords.get(@numbers[slot]) == held })
+}
 
-    if weight == 0 { continue }
-    if groups[groups.size - 1].count == group_size { groups.push(Group { count: 0 }) }
-    edit group = groups[groups.size - 1]
-    for size in 0..row_size {
-      index = if offset < 0 { size + offset } else { offset }
-      if 0 <= index < size {
-        group.indexes[size][index / half_size][group.count] = u8(index % half_size)
+pub fn Lookup.new(source: Table) -> Lookup {
+  claim result.is_for(source)
+  claim has_same_sums(result.groups, source.hash, source.slots.size)
+
+  (keywords, numbers) = number_keywords(source)
+  longest = keywords.map(keyword => keyword.size).max() else 0
+  groups = groups_for(source.hash, source.slots.size)
+  rows = List.filled_by(keywords.size + 1, number => row_for(keywords.get(number)))
+  prove every keyword in keywords {
+    if keyword.size < row_size {
+      is_short(keyword) and sum_for(groups, keyword) == source.hash.slot_of(keyword)
+    }
+  } by {
+    has_no_marker(keyword)
+  }
+
+  Lookup { keywords, longest, groups, numbers, rows }
+}
+
+// Returns a Lookup's `keywords` and `numbers`.
+fn number_keywords(source: Table) -> (List<Keyword>, List<u32>) {
+  claim result.1.size == source.slots.size + 1
+  claim every number in result.1 { number <= result.0.size }
+  claim every slot, held in source.slots { result.0.get(result.1[slot]) == held }
+  claim every number, keyword in result.0 {
+    slot = source.hash.slot_of(keyword)
+    slot < source.slots.size and result.1[slot] == number
+  }
+
+  count = source.slots.count(held => held is not none)
+  var keywords = List<Keyword>(), numbers = List.filled(source.slots.size + 1, u32(count))
+  for slot, held in source.slots {
+    invariant numbers.size == source.slots.size + 1
+    invariant keywords.size == source.slots[..slot].count(each => each is not none)
+    invariant every i, number in numbers {
+      if i < slot and source.slots[i] is some(keyword) {
+        keywords.get(number) == keyword
+      } else {
+        number == count
       }
     }
 
-    for character in 1..256 {
-      term = weight * function.numbers[character]
-      group.terms[group.count][character] = Size(min(term, slot_count))
+    invariant every number, keyword in keywords {
+      source.hash.slot_of(keyword) < slot and numbers[source.hash.slot_of(keyword)] == number
     }
 
-    group.count += 1
+    keyword = held else continue
+    numbers[slot] = u32(keywords.size)
+    keywords.push(keyword)
   }
 
-  groups
+  (keywords, numbers)
+}
+
+fn row_for(held: read Keyword?) -> Row {
+  claim is_row_for(result, held)
+
+  var row: Row = [0; row_size]
+  if held is some(keyword) and keyword.size < row_size {
+    row[..keyword.size].copy_from(keyword)
+    row[keyword.size] = separator
+  }
+
+  row
+}
+
+// A term that's beyond the table is given as `slot_count`.
+fn groups_for(function: Hash, slot_count: Size) -> List<Group> {
+  claim result.size > 0
+  claim has_same_sums(result, function, slot_count)
+
+  var full = List<Group>(), group = Group { count: 0 }
+  for offset in 1 - row_size..row_size - 1 {
+    invariant every word: List<u8> {
+      if is_short(word) {
+        min(full.sum(each => each.sum_for(word)) + group.sum_for(word), slot_count)
+          == min(sum_before(offset, function.positions, function.numbers, word), slot_count)
+      }
+    }
+
+    weight = weight_at(offset, function.positions)
+    prove every word: List<u8> {
+      sum_before(offset + 1, function.positions, function.numbers, word)
+        == sum_before(offset, function.positions, function.numbers, word)
+          + term_at(offset, weight, function.numbers, word)
+    } by {
+      one_more_offset(offset, function.positions, function.numbers, word)
+    }
+
+    if weight == 0 { continue }
+    if group.count == group_size { full.push(replace(edit group, Group { count: 0 })) }
+    group.push(offset, terms_for(weight, function.numbers, slot_count))
+  }
+
+  full + [group]
+}
+
+fn weight_at(offset: Int, positions: [Position]) -> i128 {
+  claim result == total_weight(offset, positions) and result >= 0
+
+  var weight = i128(0)
+  for position in positions {
+    if position.offset == offset { weight += position.weight }
+  }
+
+  weight
+}
+
+fn terms_for(weight: i128, numbers: Numbers, slot_count: Size) -> [Size; 256] {
+  claim result[0] == 0
+  claim every character in 1..256 {
+    result[character] == min(weight * numbers[character], slot_count)
+  }
+
+  var terms: [Size; 256] = [0; 256]
+  for character in 1..256 {
+    terms[character] = Size(min(weight * numbers[character], slot_count))
+  }
+
+  terms
+}
+
+fn Group.push(edit self, offset: Int, terms: [Size; 256]) {
+  proved require @count < group_size and terms[0] == 0
+  claim every word: List<u8> {
+    if word.size < row_size {
+      @sum_for(word) == (old self).sum_for(word) + terms[character_at(offset, word) else 0]
+    }
+  }
+
+  for size in 0..row_size {
+    invariant has_new_position(old @indexes, @indexes, @count, offset, size)
+
+    index = if offset < 0 { size + offset } else { offset }
+    if 0 <= index < size {
+      @indexes[size][index / half_size][@count] = u8(index % half_size)
+    }
+  }
+
+  @terms[@count] = terms
+  @count += 1
+  prove every word: List<u8> {
+    if word.size < row_size {
+      @sum_for(word) == (old self).sum_for(word) + terms[character_at(offset, word) else 0]
+    }
+  } by {
+    one_more_position(old self, self, offset, word)
+  }
 }
 
 // What the passes hand on to each other, for each word.
@@ -103,12 +244,39 @@ pub type Scratch {
 
 pub fn Scratch.new() -> Scratch { Scratch {} }
 
+// The scratch has the separators and the slot of the word at `start`, at this index.
+pub spec fn Lookup.has_added_up(
+  self,
+  text: Window,
+  start: Place,
+  scratch: Scratch,
+  index: Int,
+) -> Bool {
+  is_added_up(@groups, @numbers.size - 1, text, start, scratch, index)
+}
+
 // Works out the slot of each short word, for `find_short`.
 pub fn Lookup.add_up(self, text: Window, words: Places, edit scratch: Scratch) {
+  claim every i, start in words.all() { @has_added_up(text, start, scratch, i) }
+  claim never panics
+  claim never allocates
+
   for index, group in @groups {
+    invariant index == 0 or every i, start in words.all() {
+      is_added_up(@groups[..index], @numbers.size - 1, text, start, scratch, i)
+    }
+
     group.pick(text, words, edit scratch)
     word_count = words.all().size
     beyond = @numbers.size - 1
+    prove every i, start in words.all() {
+      every count in group.count..=group_size {
+        group.picked_sum(scratch, i, count) == group.sum_for(word_at(text, start))
+      }
+    } by {
+      picked_sum_is_the_sum(group, scratch, i, word_at(text, start))
+    }
+
     match group.count {
       _ if index > 0 => group.add<group_size>(word_count, beyond, edit scratch, (sum, _) => sum)
       0..=2 => group.add<2>(word_count, beyond, edit scratch, length_of)
@@ -120,18 +288,35 @@ pub fn Lookup.add_up(self, text: Window, words: Places, edit scratch: Scratch) {
 }
 
 simd fn Group.pick(self, text: Window, words: Places, edit scratch: Scratch) {
+  claim @has_picked(text, words.all(), scratch, words.all().size)
+  claim scratch.sums == old scratch.sums
+  claim never panics
+
   for i, start in words.all() {
-    word = text.bytes_at<row_size>(start)
-    separators = masks.bitmask_x32(k => word[k] == separator)
+    invariant @has_picked(text, words.all(), scratch, i)
+
+    separators = separators_at(text, start)
     size = separators.trailing_zeros()
     low = shuffle(text.bytes_at<half_size>(start), @indexes[size][0])
     high = shuffle(text.bytes_at<half_size>(Int(start) + half_size), @indexes[size][1])
+    prove every k in 0..group_size { low[k] | high[k] == @character(word_at(text, start), k) }
     for k in 0..half_size { scratch.picked[group_size * i + k] = low[k] | high[k] }
     scratch.separators[i] = separators
   }
 }
 
+inline fn separators_at(text: Window, start: Place) -> u32 {
+  claim every k in 0..row_size { has_bit(result, k) == (text.bytes[start + k] == separator) }
+
+  word = text.bytes_at<row_size>(start)
+  masks.bitmask_x32(k => word[k] == separator)
+}
+
 inline fn shuffle(half: Half, indexes: Half) -> Half {
+  claim every k, index in indexes {
+    result[k] == if index >= nothing { 0 } else { half[index & 15] }
+  }
+
   var picked: Half = [0; half_size]
   for k in 0..half_size {
     picked[k] = if indexes[k] >= nothing { 0 } else { half[indexes[k] & 15] }
@@ -150,8 +335,26 @@ simd fn Group.add<count>(
   sum_so_far: fn(Size, u32) -> Size,
 ) {
   require word_count <= max_words
+  spec before = old scratch
+  claim scratch.separators == before.separators
+  claim every i in 0..word_count {
+    scratch.sums[i] == min(
+      sum_so_far(before.sums[i], before.separators[i]) + @picked_sum(before, i, count),
+      beyond,
+    )
+  }
+
+  claim never panics
 
   for i in 0..word_count {
+    invariant every j in i..word_count { scratch.sums[j] == before.sums[j] }
+    invariant every j in 0..i {
+      scratch.sums[j] == min(
+        sum_so_far(before.sums[j], before.separators[j]) + @picked_sum(before, j, count),
+        beyond,
+      )
+    }
+
     var sum: Int = sum_so_far(scratch.sums[i], scratch.separators[i])
     for k in 0..count { sum += @terms[k][scratch.picked[group_size * i + k]] }
     scratch.sums[i] = min(sum, beyond)
@@ -169,9 +372,32 @@ pub inline fn Lookup.find_short(
   scratch: Scratch,
   index: Size,
 ) -> Match? {
+  proved require @has_added_up(text, start, scratch, index)
+  claim (result is none) == every k in 0..row_size { text.bytes[start + k] != separator }
+  claim if result is some(found) {
+    found.number <= @keywords.size
+      and (not found.is_found or found.number < @keywords.size)
+      and every number, keyword in @keywords {
+        (found.is_found and found.number == number)
+          == (keyword.size < row_size and text.shows(start, keyword))
+      }
+  }
+
+  claim never panics
+  claim never allocates
+
   separators = scratch.separators[index]
   if separators == 0 { return none }
   number = Int(@numbers[scratch.sums[index]])
+  proof rows_match_exactly(@rows[number], @keywords.get(number), text, start)
+  prove every keyword in @keywords {
+    if keyword.size < row_size and text.shows(start, keyword) {
+      word_at(text, start) == keyword.bytes
+    }
+  } by {
+    shown_word_is_read(text, start, keyword)
+  }
+
   Match {
     number,
     is_found: is_same_word(@rows[number], text.bytes_at<row_size>(start), separators),
@@ -180,6 +406,11 @@ pub inline fn Lookup.find_short(
 
 // The one full string comparison of a short word's lookup.
 inline fn is_same_word(keyword: Row, word: Row, separators: u32) -> Bool {
+  proved require separators != 0
+  claim result == every k in 0..row_size {
+    (word[k] == keyword[k]) == (k <= separators.trailing_zeros())
+  }
+
   through_separator = separators ^ (separators - 1)
   masks.bitmask_x32(k => word[k] == keyword[k]) == through_separator
 }

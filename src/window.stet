@@ -166,6 +166,9 @@ inline fn Window.load_block(
 }
 
 pub inline fn Window.bytes_at<size>(self, start: Int) -> [u8; size] {
+  proved require 0 <= start <= @bytes.size - size
+  claim every k, byte in result { byte == @bytes[start + k] }
+
   var bytes = [u8(0); size]
   for k in 0..size { bytes[k] = @bytes[start + k] }
   bytes
