@@ -1,5 +1,6 @@
 // The two reports on a text's words: a line for each word, or a count for each keyword.
 
+import ./keywords { Keyword }
 import ./lines { Lines }
 import ./lookup { Lookup, Match }
 import ./sieve { Sieve }
@@ -7,9 +8,16 @@ import ./table { Table }
 import ./window { Flags, Places, Window }
 import ./words { Alphabet, Cutter, Piece }
 
+part proofs/classify
+
 pub type Classifier { reserved: Table, alphabet: Alphabet, sieve: Sieve, lookup: Lookup }
+  claim @lookup.is_for(@reserved)
+  claim @alphabet.is_for(@lookup.keywords)
+  claim every keyword in @lookup.keywords { @sieve.admits(keyword) }
 
 pub fn Classifier.new(take reserved: Table) -> Classifier {
+  claim identical(result.reserved, old reserved)
+
   prepared = Lookup.new(reserved)
   alphabet = Alphabet.new(prepared.keywords)
   Classifier { reserved, alphabet, sieve: Sieve.new(prepared.keywords), lookup: prepared }
@@ -26,30 +34,90 @@ pub fn Workspace.new() -> Workspace {
   Workspace { window: Window.new(), candidates: Places.new(), scratch: lookup.Scratch.new() }
 }
 
-spec fn Classifier.has_added_up(self, space: Workspace) -> Bool {
-  every index, start in space.candidates.all() {
-    @lookup.has_added_up(space.window, start, space.scratch, index)
-  }
+// The workspace has the `size` bytes of the text from `at` on. Its candidates are words of those,
+// each listed once, and every keyword is among them.
+spec fn Classifier.has_prepared(self, piece: Piece, at: Int, space: Workspace) -> Bool {
+  (text, size) = (piece.text, window.size_at(piece, at))
+  candidates = space.candidates.all()
+  space.window.holds(@alphabet, text, at, size)
+    and space.candidates.is_ascending()
+    and (every start in candidates { start < size and @alphabet.starts_word(text, at + start) })
+    and (every place in 0..size {
+      if @starts_keyword(text, at + place) {
+        any start in candidates { start == place }
+      }
+    })
+    and (every index, start in candidates {
+      @lookup.has_added_up(space.window, start, space.scratch, index)
+    })
+}
+
+spec fn Classifier.is_keyword(self, word: [u8]) -> Bool {
+  any keyword in @lookup.keywords { keyword.bytes == word }
+}
+
+spec fn Classifier.starts_keyword(self, text: [u8], at: Int) -> Bool {
+  @alphabet.starts_word(text, at) and @is_keyword(@alphabet.word_at(text, at))
 }
 
 // Loads the piece's window that starts `at`, and gets its candidates ready to be looked up.
 fn Classifier.prepare(self, piece: Piece, at: Size, edit space: Workspace) {
+  proved require piece.start <= at < piece.end
+  claim @has_prepared(piece, at, space)
+  claim never panics
+  claim never allocates
+
   space.window.load(@alphabet, piece, at)
+  prove every place in 0..window.size_at(piece, at) {
+    every keyword in @lookup.keywords {
+      if keyword.bytes == @alphabet.word_at(piece.text, at + place) {
+        space.window.shows(place, keyword)
+      }
+    }
+  } by {
+    shows_keywords(self, piece, at, space.window, place)
+  }
+
   @sieve.sift(space.window, edit space.candidates)
   @lookup.add_up(space.window, space.candidates, edit space.scratch)
 }
 
 // Looks up one of the prepared window's candidates.
-inline fn Classifier.find(self, text: [u8], at: Size, space: Workspace, index: Size) -> Match {
-  proved require @has_added_up(space)
+inline fn Classifier.find(self, piece: Piece, at: Size, space: Workspace, index: Size) -> Match {
+  proved require @has_prepared(piece, at, space) and index < space.candidates.all().size
+  spec word = @alphabet.word_at(piece.text, at + space.candidates.all()[index])
+  claim @is_match_for(word, result)
+
+  // It accepts each of the table's keywords, and no other word.
+  claim result.is_found
+    == any held in @reserved.slots { held is some(keyword) and keyword.bytes == word }
+  claim never panics
+  claim never allocates
 
   start = space.candidates.all()[index]
-  @lookup.find_short(space.window, start, space.scratch, index) else @find_long(text, at + start)
+  proof shows_keywords(self, piece, at, space.window, start)
+  @lookup.find_short(space.window, start, space.scratch, index)
+    else @find_long(piece.text, at + start)
+}
+
+spec fn Classifier.is_match_for(self, word: [u8], found: Match) -> Bool {
+  found.number <= @lookup.keywords.size
+    and found.is_found == @is_keyword(word)
+    and every number, keyword in @lookup.keywords {
+      (found.is_found and found.number == number) == (keyword.bytes == word)
+    }
 }
 
 fn Classifier.find_long(self, text: [u8], start: Size) -> Match {
+  proved require start <= text.size
+  claim @is_match_for(@alphabet.word_at(text, start), result)
+  claim never panics
+
   rest = text[start..].first_items(@lookup.longest + 1)
   word = rest[..rest.find_where(byte => not @alphabet.has(byte)) else rest.size]
+  spec whole = @alphabet.word_at(text, start)
+  prove word.size == min(whole.size, @lookup.longest + 1)
+  prove word == whole[..word.size]
   slot = @reserved.find(word) else return Match { number: @lookup.keywords.size, is_found: false }
   Match { number: @lookup.number_in(slot), is_found: true }
 }
@@ -59,36 +127,36 @@ pub fn Classifier.label(self, piece: Piece, edit space: Workspace, edit output: 
   for at in piece.start..piece.end by window.max_size {
     var is_keyword: Flags = [0; window.max_size + 1]
     @prepare(piece, at, edit space)
-    @flag_keywords(piece.text, at, space, edit is_keyword)
+    @flag_keywords(piece, at, space, edit is_keyword)
     output.add(space.window, is_keyword)
   }
 }
 
 simd fn Classifier.flag_keywords(
   self,
-  text: [u8],
+  piece: Piece,
   at: Size,
   space: Workspace,
   edit is_keyword: Flags,
 ) {
-  proved require @has_added_up(space)
+  proved require @has_prepared(piece, at, space)
 
   for index, start in space.candidates.all() {
-    is_keyword[start] = u8(Int(@find(text, at, space, index).is_found))
+    is_keyword[start] = u8(Int(@find(piece, at, space, index).is_found))
   }
 }
 
 simd fn Classifier.count_keywords(
   self,
-  text: [u8],
+  piece: Piece,
   at: Size,
   space: Workspace,
   edit by_number: [Int],
 ) {
-  proved require @has_added_up(space)
+  proved require @has_prepared(piece, at, space)
 
   for index in 0..space.candidates.all().size {
-    Match { number, is_found } = @find(text, at, space, index)
+    Match { number, is_found } = @find(piece, at, space, index)
     by_number[number] += Int(is_found)
   }
 }
@@ -106,7 +174,7 @@ pub fn Counts.new(classifier: Classifier) -> Counts {
 pub fn Counts.add(edit self, classifier: Classifier, piece: Piece, edit space: Workspace) {
   for at in piece.start..piece.end by window.max_size {
     classifier.prepare(piece, at, edit space)
-    classifier.count_keywords(piece.text, at, space, edit @by_number)
+    classifier.count_keywords(piece, at, space, edit @by_number)
     @words += space.window.word_count()
   }
 }

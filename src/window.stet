@@ -70,10 +70,13 @@ pub spec fn Window.shows(self, place: Int, word: [u8]) -> Bool {
   }
 }
 
+pub spec fn size_at(piece: Piece, at: Int) -> Int { min(piece.end - at, max_size) }
+
 // Loads as much of the piece as fits, from `at` on.
 pub simd fn Window.load(edit self, alphabet: Alphabet, piece: Piece, at: Size) {
   require piece.start <= at < piece.end
-  claim @holds(alphabet, piece.text, at, min(piece.end - at, max_size))
+  claim @holds(alphabet, piece.text, at, size_at(piece, at))
+  claim never panics
 
   size = min(piece.end - at, max_size)
   block_count = size.ceil_div(block_size)

@@ -85,6 +85,18 @@ pub spec fn Alphabet.starts_word(self, text: [u8], at: Int) -> Bool {
   @is_in_word(text, at) and not @is_in_word(text, at - 1)
 }
 
+// The rest of the word that's at this index.
+pub spec fn Alphabet.word_at(self, text: [u8], at: Int) -> [u8] {
+  opaque
+
+  claim every k, byte in result { @is_in_word(text, at + k) and byte == text[at + k] }
+  claim not @is_in_word(text, at + result.size)
+
+  if not @is_in_word(text, at) { return [] }
+  rest = text[at..]
+  rest[..rest.find_where(byte => not @has(byte)) else rest.size]
+}
+
 // A part of a text that can be classified by itself: the bytes from `start` to `end`. Around them
 // it has the byte before, if there is one, and the rest of their last word, or enough of that to be
 // longer than any keyword. The last piece of a text ends with an extra newline.
