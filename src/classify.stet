@@ -1,8 +1,10 @@
 // The two reports on a text's words: a line for each word, or a count for each keyword.
 
+import cost
 import ./keywords { Keyword }
 import ./lines { Lines }
 import ./lookup { Lookup, Match }
+import ./rows { Rows, row_size }
 import ./sieve { Sieve }
 import ./table { Table }
 import ./window { Flags, Places, Window }
@@ -12,15 +14,15 @@ part proofs/classify
 
 pub type Classifier { reserved: Table, alphabet: Alphabet, sieve: Sieve, lookup: Lookup }
   claim @lookup.is_for(@reserved)
-  claim @alphabet.is_for(@lookup.keywords)
-  claim every keyword in @lookup.keywords { @sieve.admits(keyword) }
+  claim @alphabet.is_for(@lookup.keywords())
+  claim every keyword in @lookup.keywords() { @sieve.admits(keyword) }
 
 pub fn Classifier.new(take reserved: Table) -> Classifier {
   claim identical(result.reserved, old reserved)
 
   prepared = Lookup.new(reserved)
-  alphabet = Alphabet.new(prepared.keywords)
-  Classifier { reserved, alphabet, sieve: Sieve.new(prepared.keywords), lookup: prepared }
+  alphabet = Alphabet.new(prepared.keywords())
+  Classifier { reserved, alphabet, sieve: Sieve.new(prepared.keywords()), lookup: prepared }
 }
 
 pub fn Classifier.longest_keyword(self) -> Size { @lookup.longest }
@@ -53,7 +55,7 @@ spec fn Classifier.has_prepared(self, piece: Piece, at: Int, space: Workspace) -
 }
 
 spec fn Classifier.is_keyword(self, word: [u8]) -> Bool {
-  any keyword in @lookup.keywords { keyword.bytes == word }
+  any keyword in @lookup.keywords() { keyword.bytes == word }
 }
 
 spec fn Classifier.starts_keyword(self, text: [u8], at: Int) -> Bool {
@@ -69,7 +71,7 @@ fn Classifier.prepare(self, piece: Piece, at: Size, edit space: Workspace) {
 
   space.window.load(@alphabet, piece, at)
   prove every place in 0..window.size_at(piece, at) {
-    every keyword in @lookup.keywords {
+    every keyword in @lookup.keywords() {
       if keyword.bytes == @alphabet.word_at(piece.text, at + place) {
         space.window.shows(place, keyword)
       }
@@ -91,6 +93,17 @@ inline fn Classifier.find(self, piece: Piece, at: Size, space: Workspace, index:
   // It accepts each of the table's keywords, and no other word.
   claim result.is_found
     == any held in @reserved.slots { held is some(keyword) and keyword.bytes == word }
+
+  // It makes at most one comparison. A long word takes a step for each byte to find its end, and
+  // then those of `Table.find`. A short one takes a fixed amount of work, which counts as no steps.
+  claim Rows.is_same_word.calls.size + table.is_same_word.calls.size <= 1
+  claim cost.steps()
+    <= if word.size < row_size {
+      0
+    } else {
+      word.size + 1 + @reserved.hash.positions.size + word.size / 16
+    }
+
   claim never panics
   claim never allocates
 
@@ -101,9 +114,9 @@ inline fn Classifier.find(self, piece: Piece, at: Size, space: Workspace, index:
 }
 
 spec fn Classifier.is_match_for(self, word: [u8], found: Match) -> Bool {
-  found.number <= @lookup.keywords.size
+  found.number <= @lookup.keywords().size
     and found.is_found == @is_keyword(word)
-    and every number, keyword in @lookup.keywords {
+    and every number, keyword in @lookup.keywords() {
       (found.is_found and found.number == number) == (keyword.bytes == word)
     }
 }
@@ -118,7 +131,7 @@ fn Classifier.find_long(self, text: [u8], start: Size) -> Match {
   spec whole = @alphabet.word_at(text, start)
   prove word.size == min(whole.size, @lookup.longest + 1)
   prove word == whole[..word.size]
-  slot = @reserved.find(word) else return Match { number: @lookup.keywords.size, is_found: false }
+  slot = @reserved.find(word) else return Match { number: @lookup.keywords().size, is_found: false }
   Match { number: @lookup.number_in(slot), is_found: true }
 }
 
@@ -167,7 +180,7 @@ pub type Counts {
 }
 
 pub fn Counts.new(classifier: Classifier) -> Counts {
-  Counts { by_number: List.filled(classifier.lookup.keywords.size + 1, 0) }
+  Counts { by_number: List.filled(classifier.lookup.keywords().size + 1, 0) }
 }
 
 // Counts the words that start in the piece.
@@ -187,7 +200,7 @@ pub fn Counts.merge(edit self, other: Counts) {
 // Lists the keywords that were seen, with the commonest first, and then the totals.
 pub fn Counts.report(self, classifier: Classifier) -> Text {
   var seen = List<(Int, Str)>()
-  for number, keyword in classifier.lookup.keywords {
+  for number, keyword in classifier.lookup.keywords() {
     if @by_number[number] > 0 { seen.push((@by_number[number], keyword)) }
   }
 

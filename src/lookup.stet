@@ -1,17 +1,14 @@
 // Looks up many words of a window at once. It finds what `Table.find` would, by the same sum and
 // one comparison, but in passes that have no branch that depends on a word.
 
-import masks
+import cost
 import ./hash { Hash, Numbers, Position }
 import ./keywords { Keyword, has_no_marker }
+import ./rows { Rows, first_separator, row_size, separators_at }
 import ./table { Table }
 import ./window { Place, Places, Window, max_words, separator }
 
 part proofs/lookup
-
-// A *short* word fits in a row with its separator. Longer ones are left to `Table.find`.
-pub const row_size = 32
-type Row = [u8; row_size]
 
 // A word's characters at this many positions are picked out at once, by a shuffle of each half of
 // its row.
@@ -44,23 +41,18 @@ type Group {
 
 // A table, laid out for these passes. A keyword's *number* is its index in `keywords`.
 pub type Lookup {
-  pub readonly keywords: List<Keyword>,
+  rows: Rows,
   pub readonly longest: Size,
   groups: List<Group>,
 
   // Each slot's keyword's number, and one more entry that stands for all the sums beyond the table.
   // Where there's no keyword, it's the number of the last row.
   numbers: List<u32>,
-
-  // Each short keyword with its separator, and then zeros, which no byte of a window equals. The
-  // rows of the long keywords, and the last one, have only zeros.
-  rows: List<Row>,
-} where numbers.size > 0 and rows.size == keywords.size + 1
+} where numbers.size > 0
   claim @groups.size > 0
-  claim every number in @numbers { number <= @keywords.size }
-  claim every number, row in @rows { is_row_for(row, @keywords.get(number)) }
-  claim every keyword in @keywords { keyword.size <= @longest }
-  claim every number, keyword in @keywords {
+  claim every number in @numbers { number <= @keywords().size }
+  claim every keyword in @keywords() { keyword.size <= @longest }
+  claim every number, keyword in @keywords() {
     if keyword.size < row_size {
       @numbers.get(sum_for(@groups, keyword)) is some(found) and found == number
     }
@@ -77,12 +69,12 @@ spec fn has_same_sums(groups: [Group], function: Hash, slot_count: Int) -> Bool 
 
 // It has the table's keywords, each once, and knows the number of the one in each slot.
 pub spec fn Lookup.is_for(self, source: Table) -> Bool {
-  source.holds_exactly(@keywords)
-    and (every j in 0..@keywords.size {
-      every i in 0..j { @keywords[i] != @keywords[j] }
+  source.holds_exactly(@keywords())
+    and (every j in 0..@keywords().size {
+      every i in 0..j { @keywords()[i] != @keywords()[j] }
     })
     and @numbers.size == source.slots.size + 1
-    and (every slot, held in source.slots { @keywords.get(@numbers[slot]) == held })
+    and (every slot, held in source.slots { @keywords().get(@numbers[slot]) == held })
 }
 
 pub fn Lookup.new(source: Table) -> Lookup {
@@ -92,7 +84,6 @@ pub fn Lookup.new(source: Table) -> Lookup {
   (keywords, numbers) = number_keywords(source)
   longest = keywords.map(keyword => keyword.size).max() else 0
   groups = groups_for(source.hash, source.slots.size)
-  rows = List.filled_by(keywords.size + 1, number => row_for(keywords.get(number)))
   prove every keyword in keywords {
     if keyword.size < row_size {
       is_short(keyword) and sum_for(groups, keyword) == source.hash.slot_of(keyword)
@@ -101,8 +92,10 @@ pub fn Lookup.new(source: Table) -> Lookup {
     has_no_marker(keyword)
   }
 
-  Lookup { keywords, longest, groups, numbers, rows }
+  Lookup { rows: Rows.new(keywords), longest, groups, numbers }
 }
+
+pub inline fn Lookup.keywords(self) -> [Keyword] { @rows.keywords() }
 
 // Returns a Lookup's `keywords` and `numbers`.
 fn number_keywords(source: Table) -> (List<Keyword>, List<u32>) {
@@ -137,18 +130,6 @@ fn number_keywords(source: Table) -> (List<Keyword>, List<u32>) {
   }
 
   (keywords, numbers)
-}
-
-fn row_for(held: read Keyword?) -> Row {
-  claim is_row_for(result, held)
-
-  var row: Row = [0; row_size]
-  if held is some(keyword) and keyword.size < row_size {
-    row[..keyword.size].copy_from(keyword)
-    row[keyword.size] = separator
-  }
-
-  row
 }
 
 // A term that's beyond the table is given as `slot_count`.
@@ -305,13 +286,6 @@ simd fn Group.pick(self, text: Window, words: Places, edit scratch: Scratch) {
   }
 }
 
-inline fn separators_at(text: Window, start: Place) -> u32 {
-  claim every k in 0..row_size { has_bit(result, k) == (text.bytes[start + k] == separator) }
-
-  word = text.bytes_at<row_size>(start)
-  masks.bitmask_x32(k => word[k] == separator)
-}
-
 inline fn shuffle(half: Half, indexes: Half) -> Half {
   claim every k, index in indexes {
     result[k] == if index >= nothing { 0 } else { half[index & 15] }
@@ -375,22 +349,25 @@ pub inline fn Lookup.find_short(
   proved require @has_added_up(text, start, scratch, index)
   claim (result is none) == every k in 0..row_size { text.bytes[start + k] != separator }
   claim if result is some(found) {
-    found.number <= @keywords.size
-      and (not found.is_found or found.number < @keywords.size)
-      and every number, keyword in @keywords {
+    found.number <= @keywords().size
+      and (not found.is_found or found.number < @keywords().size)
+      and every number, keyword in @keywords() {
         (found.is_found and found.number == number)
           == (keyword.size < row_size and text.shows(start, keyword))
       }
   }
 
+  // It makes one comparison, and has no other way to read a keyword.
+  claim Rows.is_same_word.calls.size == Int(result is not none)
+  claim never uses Rows.keywords
+  claim cost.steps() <= 0
   claim never panics
   claim never allocates
 
   separators = scratch.separators[index]
   if separators == 0 { return none }
   number = Int(@numbers[scratch.sums[index]])
-  proof rows_match_exactly(@rows[number], @keywords.get(number), text, start)
-  prove every keyword in @keywords {
+  prove every keyword in @keywords() {
     if keyword.size < row_size and text.shows(start, keyword) {
       word_at(text, start) == keyword.bytes
     }
@@ -398,21 +375,7 @@ pub inline fn Lookup.find_short(
     shown_word_is_read(text, start, keyword)
   }
 
-  Match {
-    number,
-    is_found: is_same_word(@rows[number], text.bytes_at<row_size>(start), separators),
-  }
-}
-
-// The one full string comparison of a short word's lookup.
-inline fn is_same_word(keyword: Row, word: Row, separators: u32) -> Bool {
-  proved require separators != 0
-  claim result == every k in 0..row_size {
-    (word[k] == keyword[k]) == (k <= separators.trailing_zeros())
-  }
-
-  through_separator = separators ^ (separators - 1)
-  masks.bitmask_x32(k => word[k] == keyword[k]) == through_separator
+  Match { number, is_found: @rows.is_same_word(number, text, start, separators) }
 }
 
 pub fn Lookup.number_in(self, slot: Size) -> Size { @numbers[slot] }

@@ -1,5 +1,6 @@
 // A table in which each keyword has a slot of its own.
 
+import cost
 import ./hash { Hash }
 import ./keywords { Keyword }
 
@@ -65,7 +66,11 @@ pub inline fn Table.find(self, word: [u8]) -> Size? {
   claim (result is not none)
     == any held in @slots { held is some(keyword) and keyword.bytes == word }
   claim if result is some(slot) { @slots[slot] is some(keyword) and keyword.bytes == word }
+
+  // A step is a position, or 16 bytes that are compared. So there's no room for a second comparison
+  // of a long word, however it's written.
   claim is_same_word.calls.size <= 1
+  claim cost.steps() <= @hash.positions.size + word.size / 16
   claim never panics
   claim never allocates
 
@@ -75,6 +80,5 @@ pub inline fn Table.find(self, word: [u8]) -> Size? {
   if @slots[slot] is some(keyword) and is_same_word(keyword, word) { slot } else { none }
 }
 
-// The one full string comparison of a lookup. The claim on `find` counts only calls of this
-// function, so compare whole words in no other way there.
+// The one full string comparison of a lookup.
 fn is_same_word(keyword: [u8], word: [u8]) -> Bool { keyword == word }

@@ -15,12 +15,10 @@ proof fn shows_keywords(
 
   spec word = classifier.alphabet.word_at(piece.text, at + place)
   claim loaded.shows(place, word)
-  claim every k in 0..min(word.size, lookup.row_size) {
-    loaded.bytes[place + k] != window.separator
-  }
+  claim every k in 0..min(word.size, row_size) { loaded.bytes[place + k] != window.separator }
 
-  claim every keyword in classifier.lookup.keywords {
-    if keyword.size < lookup.row_size and loaded.shows(place, keyword) { keyword.bytes == word }
+  claim every keyword in classifier.lookup.keywords() {
+    if keyword.size < row_size and loaded.shows(place, keyword) { keyword.bytes == word }
   } by {
     keywords.has_no_marker(keyword)
     shows_one_word(loaded, place, keyword, word)

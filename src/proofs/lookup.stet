@@ -158,19 +158,6 @@ spec fn is_added_up(
     and scratch.sums[index] == min(sum_for(groups, word_at(text, start)), beyond)
 }
 
-// A row matches only its own word.
-
-spec fn is_row_for(row: Row, held: read Keyword?) -> Bool {
-  every k, byte in row {
-    byte
-      == if held is some(keyword) and k <= keyword.size < row_size {
-        keyword.get(k) else separator
-      } else {
-        0
-      }
-  }
-}
-
 proof fn shown_word_is_read(text: Window, start: Place, keyword: Keyword) {
   require keyword.size < row_size and text.shows(start, keyword)
   claim separators_at(text, start).trailing_zeros() == keyword.size
@@ -178,20 +165,4 @@ proof fn shown_word_is_read(text: Window, start: Place, keyword: Keyword) {
 
   has_no_marker(keyword)
   first_separator(text, start)
-}
-
-proof fn first_separator(text: Window, start: Place) {
-  spec size = separators_at(text, start).trailing_zeros()
-  claim (separators_at(text, start) == 0) == (size == row_size) and size <= row_size
-  claim size == row_size or text.bytes[start + size] == separator
-  claim every k in 0..size { text.bytes[start + k] != separator }
-}
-
-proof fn rows_match_exactly(row: Row, held: read Keyword?, text: Window, start: Place) {
-  require is_row_for(row, held) and separators_at(text, start) != 0
-  claim is_same_word(row, text.bytes_at<row_size>(start), separators_at(text, start))
-    == (held is some(keyword) and keyword.size < row_size and text.shows(start, keyword))
-
-  first_separator(text, start)
-  if held is some(keyword) { has_no_marker(keyword) }
 }
