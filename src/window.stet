@@ -179,6 +179,14 @@ pub inline fn Window.bytes_at<size>(self, start: Int) -> [u8; size] {
 
 pub fn Window.word_count(self) -> Int { count_bits(@starts[..@block_count]) }
 
+pub proof fn counts_its_words(loaded: Window, alphabet: Alphabet, piece: Piece, at: Size) {
+  require at < piece.end and loaded.holds(alphabet, piece.text, at, size_at(piece, at))
+  claim loaded.word_count() == alphabet.word_count(piece.text, at, at + size_at(piece, at))
+
+  bits_are_places(loaded.starts, loaded.block_count)
+  starts_are_words(loaded, alphabet, piece, at, loaded.block_count * block_size)
+}
+
 simd fn count_bits(masks: [u64]) -> Int { masks.sum(mask => mask.count_ones()) }
 
 // There's a separator after each word.

@@ -85,6 +85,11 @@ pub spec fn Alphabet.starts_word(self, text: [u8], at: Int) -> Bool {
   @is_in_word(text, at) and not @is_in_word(text, at - 1)
 }
 
+// How many words start in this part of the text.
+pub spec fn Alphabet.word_count(self, text: [u8], from: Int, to: Int) -> Int {
+  range_list(from, to).count(at => @starts_word(text, at))
+}
+
 // The rest of the word that's at this index.
 pub spec fn Alphabet.word_at(self, text: [u8], at: Int) -> [u8] {
   opaque

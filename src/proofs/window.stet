@@ -75,3 +75,49 @@ proof fn one_more_block(before: [Place], after: [Place], masks: [u64], block: In
 
   claim are_places_in(after, masks, block + 1)
 }
+
+// To count the indexes that pass a test, it's enough to go through a list that has each of them
+// once.
+pub proof fn count_by_list(places: [Int], from: Int, size: Int, passes: fn(Int) -> Bool) {
+  require size >= 0 and every place in places { 0 <= place < size }
+  require every j in 0..places.size {
+    every i in 0..j { places[i] < places[j] }
+  }
+
+  require every passing in 0..size {
+    if passes(from + passing) {
+      any place in places { place == passing }
+    }
+  }
+
+  decreases size
+  claim places.count(place => passes(from + place)) == range_list(from, from + size).count(passes)
+
+  if size == 0 { return }
+  if places.last() == size - 1 {
+    count_by_list(places[..places.size - 1], from, size - 1, passes)
+  } else {
+    count_by_list(places, from, size - 1, passes)
+  }
+}
+
+proof fn bits_are_places(masks: [u64], count: Int) {
+  require 0 <= count <= masks.size
+  claim masks[..count].sum(mask => mask.count_ones())
+    == range_list(0, count * block_size).count(place => has_place(masks, place))
+
+  if count == 0 { return }
+  first = (count - 1) * block_size
+  bits_are_places(masks, count - 1)
+  count_by_list(set_bits(masks[count - 1]), first, block_size, place => has_place(masks, place))
+  range_list_join(0, first, count * block_size)
+}
+
+proof fn starts_are_words(loaded: Window, alphabet: Alphabet, piece: Piece, at: Size, count: Int) {
+  require at < piece.end and loaded.holds(alphabet, piece.text, at, size_at(piece, at))
+  require 0 <= count <= loaded.block_count * block_size
+  claim range_list(0, count).count(place => has_place(loaded.starts, place))
+    == alphabet.word_count(piece.text, at, at + min(count, size_at(piece, at)))
+
+  if count > 0 { starts_are_words(loaded, alphabet, piece, at, count - 1) }
+}
