@@ -135,13 +135,55 @@ fn Classifier.find_long(self, text: [u8], start: Size) -> Match {
   Match { number: @lookup.number_in(slot), is_found: true }
 }
 
+// What a byte of a text adds to the lines. So a word's line is its label, the word and a newline.
+spec fn Classifier.line_part(self, text: [u8], at: Int) -> [u8] {
+  if @alphabet.starts_word(text, at) {
+    label = if @is_keyword(@alphabet.word_at(text, at)) { "keyword\t" } else { "other\t" }
+    label.bytes + [text[at]]
+  } else if @alphabet.is_in_word(text, at) {
+    [text[at]]
+  } else if @alphabet.is_in_word(text, at - 1) {
+    ['\n']
+  } else {
+    []
+  }
+}
+
+spec fn Classifier.lines_for(self, text: [u8], from: Int, to: Int) -> [u8] {
+  decreases to - from
+
+  if to <= from { [] } else { @lines_for(text, from, to - 1) + @line_part(text, to - 1) }
+}
+
 // Adds the piece's share of the lines. A line that the piece ends in is finished by the next.
 pub fn Classifier.label(self, piece: Piece, edit space: Workspace, edit output: Lines) {
-  for at in piece.start..piece.end by window.max_size {
+  claim output.bytes() == old output.bytes() + @lines_for(piece.text, piece.start, piece.end)
+
+  var at = piece.start
+  while at < piece.end {
+    invariant piece.start <= at <= piece.end
+    invariant output.bytes() == old output.bytes() + @lines_for(piece.text, piece.start, at)
+
     var is_keyword: Flags = [0; window.max_size + 1]
     @prepare(piece, at, edit space)
     @flag_keywords(piece, at, space, edit is_keyword)
+    proof window_is_well_formed(self, piece, at, space.window, is_keyword)
     output.add(space.window, is_keyword)
+    proof parts_are_lines(
+      self,
+      piece,
+      at,
+      space.window,
+      is_keyword,
+      space.window.block_count * window.block_size,
+    )
+    at += min(piece.end - at, window.max_size)
+  }
+}
+
+spec fn Classifier.has_flagged(self, piece: Piece, at: Int, is_keyword: Flags) -> Bool {
+  every place, flag in is_keyword {
+    (flag != 0) == (place < window.size_at(piece, at) and @starts_keyword(piece.text, at + place))
   }
 }
 
@@ -152,9 +194,16 @@ simd fn Classifier.flag_keywords(
   space: Workspace,
   edit is_keyword: Flags,
 ) {
-  proved require @has_prepared(piece, at, space)
+  proved require @has_prepared(piece, at, space) and every flag in is_keyword { flag == 0 }
+  claim @has_flagged(piece, at, is_keyword)
 
   for index, start in space.candidates.all() {
+    invariant every place, flag in is_keyword {
+      (flag != 0)
+        == (@starts_keyword(piece.text, at + place)
+          and any i in 0..index { space.candidates.all()[i] == place })
+    }
+
     is_keyword[start] = u8(Int(@find(piece, at, space, index).is_found))
   }
 }

@@ -36,3 +36,40 @@ proof fn shows_one_word(loaded: Window, place: Int, short: [u8], other: [u8]) {
   prove short.size == other.size
   prove every k in 0..short.size { short[k] == loaded.bytes[place + k] and other[k] == short[k] }
 }
+
+proof fn window_is_well_formed(
+  classifier: Classifier,
+  piece: Piece,
+  at: Size,
+  loaded: Window,
+  is_keyword: Flags,
+) {
+  require loaded.holds(classifier.alphabet, piece.text, at, window.size_at(piece, at))
+  require classifier.has_flagged(piece, at, is_keyword)
+  claim lines.is_well_formed(loaded, is_keyword)
+}
+
+proof fn parts_are_lines(
+  classifier: Classifier,
+  piece: Piece,
+  at: Size,
+  loaded: Window,
+  is_keyword: Flags,
+  count: Int,
+) {
+  require piece.start <= at < piece.end and 0 <= count <= loaded.block_count * window.block_size
+  require loaded.holds(classifier.alphabet, piece.text, at, window.size_at(piece, at))
+  require classifier.has_flagged(piece, at, is_keyword)
+  claim classifier.lines_for(piece.text, piece.start, at + min(count, window.size_at(piece, at)))
+    == classifier.lines_for(piece.text, piece.start, at)
+      + lines.parts_up_to(count, loaded, is_keyword)
+
+  if count == 0 { return }
+  parts_are_lines(classifier, piece, at, loaded, is_keyword, count - 1)
+  prove lines.part_at(loaded, is_keyword, count - 1)
+    == if count <= window.size_at(piece, at) {
+      classifier.line_part(piece.text, at + count - 1)
+    } else {
+      []
+    }
+}
