@@ -155,6 +155,19 @@ spec fn Classifier.lines_for(self, text: [u8], from: Int, to: Int) -> [u8] {
   if to <= from { [] } else { @lines_for(text, from, to - 1) + @line_part(text, to - 1) }
 }
 
+pub proof fn a_word_makes_one_line(classifier: Classifier, text: [u8], at: Size) {
+  spec word = classifier.alphabet.word_at(text, at)
+  spec label = if classifier.is_keyword(word) { "keyword\t" } else { "other\t" }
+
+  require classifier.alphabet.starts_word(text, at)
+
+  claim classifier.lines_for(text, at, at + word.size + 1) == label.bytes + word + ['\n']
+
+  prove every size in 1..word.size + 1 {
+    classifier.lines_for(text, at, at + size) == label.bytes + word[..size]
+  }
+}
+
 // Adds the piece's share of the lines. A line that the piece ends in is finished by the next.
 pub fn Classifier.label(self, piece: Piece, edit space: Workspace, edit output: Lines) {
   claim output.bytes() == old output.bytes() + @lines_for(piece.text, piece.start, piece.end)
@@ -266,6 +279,33 @@ simd fn Classifier.count_keywords(
       i => @starts_number(piece.text, i, number),
     )
   }
+}
+
+// Wherever a text is cut, a piece has the lines and the counts of that part of the whole text.
+pub proof fn cutting_changes_nothing(
+  classifier: Classifier,
+  piece: Piece,
+  whole: [u8],
+  offset: Size,
+) {
+  spec longest = classifier.longest_keyword()
+  spec from = offset + piece.start
+  spec to = offset + piece.end
+
+  require piece.is_cut_from(whole, offset, longest + 1)
+  require piece.text.last() == '\n' or piece.has_enough(classifier.alphabet, longest)
+
+  claim classifier.lines_for(piece.text, piece.start, piece.end)
+    == classifier.lines_for(whole, from, to)
+  claim classifier.alphabet.word_count(piece.text, piece.start, piece.end)
+    == classifier.alphabet.word_count(whole, from, to)
+  claim every number: Int {
+    classifier.occurrences(piece.text, piece.start, piece.end, number)
+      == classifier.occurrences(whole, from, to, number)
+  }
+
+  prove piece.has_enough(classifier.alphabet, longest)
+  agrees_up_to(piece.end, classifier, piece, whole, offset)
 }
 
 pub type Counts {

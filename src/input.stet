@@ -39,18 +39,41 @@ fn LargeFile.new(
   classifier: Classifier,
   piece_size: PieceSize,
 ) -> LargeFile {
+  claim if succeeds {
+    result.size == size and result.overlap == classifier.longest_keyword() + 1
+  }
+
   has_mark = file.read_exact(0, byte_order_mark.size) == byte_order_mark.bytes
   start = if has_mark { byte_order_mark.size } else { 0 }
   overlap = classifier.longest_keyword() + 1
   LargeFile { file, start, size, piece_size: max(piece_size, overlap), overlap }
 }
 
-pub fn LargeFile.piece_count(self) -> Size { (@size - @start) / @piece_size + 1 }
+pub fn LargeFile.piece_count(self) -> Size {
+  claim result * @piece_size > @size - @start
+
+  (@size - @start) / @piece_size + 1
+}
 
 // Replaces `piece`, whose memory is used again. Fails if the file has become shorter, as a stream
 // does.
 pub fn LargeFile.read(self, number: Size, edit piece: OwnedPiece) {
   require number < @piece_count()
+
+  // The pieces follow each other, through the file's text and a last newline.
+  spec first = number * @piece_size
+  claim if succeeds {
+    piece.end - piece.start == min(@piece_size, @size - @start + 1 - first)
+      and piece.start <= piece.end <= piece.text.size
+      and piece.text.last() == '\n'
+  }
+
+  claim never uses files except [files.read]
+  claim every contents: List<u8> {
+    if succeeds and io.holds(@file.name, contents) and @start <= @size <= contents.size {
+      piece.borrow().is_cut_from(contents[@start..@size] + ['\n'], first - piece.start, @overlap)
+    }
+  }
 
   start = @start + number * @piece_size
   end = min(start + @piece_size, @size + 1)

@@ -107,6 +107,20 @@ pub spec fn Alphabet.word_at(self, text: [u8], at: Int) -> [u8] {
 // longer than any keyword. The last piece of a text ends with an extra newline.
 pub data Piece { text: [u8], start: Size, end: Size } where start <= end <= text.size
 
+// The piece's text is the whole text's from `offset` on, up to `overlap` bytes beyond its end.
+pub spec fn Piece.is_cut_from(self, whole: [u8], offset: Int, overlap: Int) -> Bool {
+  (offset == 0 or @start > 0)
+    and every at in 0..min(@text.size, @end + overlap) { whole.get(offset + at) == @text[at] }
+}
+
+// Each word that starts in the piece ends in its text, or is already too long to be a keyword.
+pub spec fn Piece.has_enough(self, alphabet: Alphabet, longest: Int) -> Bool {
+  every at in @start..@end {
+    size = alphabet.word_at(@text, at).size
+    if alphabet.starts_word(@text, at) { at + size < @text.size or size > longest }
+  }
+}
+
 pub data OwnedPiece { text: List<u8> = [], start: Size = 0, end: Size = 0 }
 
 pub fn OwnedPiece.borrow(self) -> Piece { Piece { text: @text, start: @start, end: @end } }
@@ -119,6 +133,7 @@ pub type Cutter {
   // The last byte that was passed on, and then the bytes that haven't been.
   held: List<u8> = ['\n'],
 }
+  claim @held.size > 0
 
 pub fn Cutter.new(alphabet: Alphabet, longest_keyword: Size) -> Cutter {
   Cutter { alphabet, longest: longest_keyword }
@@ -126,6 +141,11 @@ pub fn Cutter.new(alphabet: Alphabet, longest_keyword: Size) -> Cutter {
 
 // Returns all that has arrived, apart from an unfinished word that may yet be a keyword.
 pub fn Cutter.feed(edit self, arrived: [u8]) -> OwnedPiece {
+  // No byte is lost, or passed on twice.
+  claim result.text == old @held + arrived and 1 == result.start <= result.end <= result.text.size
+  claim @held == result.text[result.end - 1..]
+  claim result.borrow().has_enough(@alphabet, @longest)
+
   text = concat([@held[..], arrived])
   tail = text[1..].last_items(@longest + 1)
   unfinished = tail.size - 1 - (tail.find_last_where(byte => not @alphabet.has(byte)) else -1)
@@ -134,4 +154,9 @@ pub fn Cutter.feed(edit self, arrived: [u8]) -> OwnedPiece {
   OwnedPiece { text, start: 1, end }
 }
 
-pub fn Cutter.finish(edit self) -> OwnedPiece { @feed("\n") }
+pub fn Cutter.finish(edit self) -> OwnedPiece {
+  claim result.text == old @held + ['\n'] and result.start == 1 and result.end == result.text.size
+  claim result.borrow().has_enough(@alphabet, @longest)
+
+  @feed("\n")
+}
