@@ -70,6 +70,31 @@ test "a saved table classifies as a look through the list does" (
   })
 }
 
+test "--count prints what counting through the text does" (
+  first: Spelling,
+  rest: Spellings,
+  others: List<Spelling>,
+  repeats: List<u8>,
+) with scenarios {
+  list = Set.of(([first] + rest).map(samples.spell)).keys().sorted()
+  spelled = others.map(samples.spell) + repeats.map(pick => list[pick % list.size])
+  var report = ""
+  for count in reverse 1..=spelled.size {
+    for keyword in list {
+      if spelled.count(word => word == keyword) == count { report.add("{count}\t{keyword}\n") }
+    }
+  }
+
+  found = spelled.count(word => list.has(word))
+  report.add("{found.with_noun("keyword")} and {(spelled.size - found).with_noun("other word")}\n")
+  with_tool(() => {
+    write_file("list", list.join("\n"))
+    expect run_command("build list -o table --effort 300000").exit_code == 0
+    expect run_command("classify table --count", input: spelled.join(" "))
+      == CommandResult { stdout: report }
+  })
+}
+
 test "a damaged table is refused" with scenarios {
   with_tool(() => {
     expect run_command("build words -o table").exit_code == 0

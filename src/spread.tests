@@ -57,11 +57,14 @@ test "the cores print a large file's lines in order, and count each word once" (
   lines = spelled.map(word => if list.has(word) { "keyword\t{word}\n" } else { "other\t{word}\n" })
   found = spelled.count(word => list.has(word))
   totals = "{found} keywords and {spelled.size - found} other words\n"
+  rows = list.map(keyword => "{spelled.count(word => word == keyword)}\t{keyword}")
   simulate(only: [], () => {
     expect input.open("text", classifier, piece_size) is :large_file(_)
     expect lines_of(classifier, input.open("text", classifier, piece_size)) == lines.join("").bytes
     counts = count(classifier, input.open("text", classifier, piece_size))
     expect counts.report(classifier).ends_with(totals)
+    expect counts.report(classifier).lines().map(line => copy line).sorted()
+      == (rows + [totals.trim()]).sorted()
   })
 }
 
@@ -86,6 +89,17 @@ test "a long stream is counted" {
     expect count(classifier, input.open(none, classifier, 4)).report(classifier)
       == "23\tif\n23 keywords and 26 other words\n"
   })
+}
+
+test "a byte-order mark is skipped even if it arrives in parts, but only at the start" {
+  classifier = classifier_for(["if"])
+  text = "\u{FEFF}if \u{FEFF}if"
+  for index, part in text.bytes.chunks(each(1, 2, 3, 6)).list() {
+    Stdin.after(1s * (index + 1), part)
+  }
+
+  expect lines_of(classifier, input.open(none, classifier, 4))
+    == "keyword\tif\nother\t\u{FEFF}if\n".bytes
 }
 
 test "a file that becomes shorter fails, and one that grows is read as far as it went" {
