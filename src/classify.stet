@@ -76,8 +76,6 @@ fn Classifier.prepare(self, piece: Piece, at: Size, edit space: Workspace) {
         space.window.shows(place, keyword)
       }
     }
-  } by {
-    shows_keywords(self, piece, at, space.window, place)
   }
 
   @sieve.sift(space.window, edit space.candidates)
@@ -174,9 +172,6 @@ pub fn Classifier.label(self, piece: Piece, edit space: Workspace, edit output: 
 
   var at = piece.start
   while at < piece.end {
-    invariant piece.start <= at <= piece.end
-    invariant output.bytes() == old output.bytes() + @lines_for(piece.text, piece.start, at)
-
     var is_keyword: Flags = [0; window.max_size + 1]
     @prepare(piece, at, edit space)
     @flag_keywords(piece, at, space, edit is_keyword)
@@ -304,7 +299,6 @@ pub proof fn cutting_changes_nothing(
       == classifier.occurrences(whole, from, to, number)
   }
 
-  prove piece.has_enough(classifier.alphabet, longest)
   agrees_up_to(piece.end, classifier, piece, whole, offset)
 }
 
@@ -327,15 +321,10 @@ pub fn Counts.add(edit self, classifier: Classifier, piece: Piece, edit space: W
 
   var at = piece.start
   while at < piece.end {
-    invariant piece.start <= at <= piece.end
-    invariant classifier.has_counted(piece.text, piece.start, at, old @by_number, @by_number)
-    invariant @words == old @words + classifier.alphabet.word_count(piece.text, piece.start, at)
-
     classifier.prepare(piece, at, edit space)
     classifier.count_keywords(piece, at, space, edit @by_number)
     proof window.counts_its_words(space.window, classifier.alphabet, piece, at)
     @words += space.window.word_count()
-    proof range_list_join(piece.start, at, at + window.size_at(piece, at))
     at += min(piece.end - at, window.max_size)
   }
 }

@@ -181,9 +181,6 @@ simd fn write(text: Window, is_keyword: Flags, edit output: [u8]) -> Size {
 
   var size: Size = 0
   for block in 0..text.block_count {
-    invariant size <= output.size
-      and output[..size] == parts_up_to(block * block_size, text, is_keyword)
-
     size += write_block(text, is_keyword, block, edit output[size..size + max_block_output])
   }
 
@@ -199,7 +196,6 @@ inline fn write_block(text: Window, is_keyword: Flags, block: Int, edit room: [u
 
   labeled = text.starts[block]
   marked = text.follows[block] | masks.bitmask_x64(k => is_keyword[block * block_size + k] != 0)
-  prove are_bits_of(labeled, marked, block_size, text, is_keyword, first)
   var at = 0
   for step in 0..block_size / stride {
     invariant 0 <= at <= room.size

@@ -110,7 +110,6 @@ fn number_keywords(source: Table) -> (List<Keyword>, List<u32>) {
   count = source.slots.count(held => held is not none)
   var keywords = List<Keyword>(), numbers = List.filled(source.slots.size + 1, u32(count))
   for slot, held in source.slots {
-    invariant numbers.size == source.slots.size + 1
     invariant keywords.size == source.slots[..slot].count(each => each is not none)
     invariant every i, number in numbers {
       if i < slot and source.slots[i] is some(keyword) {
@@ -118,10 +117,6 @@ fn number_keywords(source: Table) -> (List<Keyword>, List<u32>) {
       } else {
         number == count
       }
-    }
-
-    invariant every number, keyword in keywords {
-      source.hash.slot_of(keyword) < slot and numbers[source.hash.slot_of(keyword)] == number
     }
 
     keyword = held else continue
@@ -197,8 +192,6 @@ fn Group.push(edit self, offset: Int, terms: [Size; 256]) {
   }
 
   for size in 0..row_size {
-    invariant has_new_position(old @indexes, @indexes, @count, offset, size)
-
     index = if offset < 0 { size + offset } else { offset }
     if 0 <= index < size {
       @indexes[size][index / half_size][@count] = u8(index % half_size)

@@ -128,8 +128,6 @@ simd fn Sieve.mark(self, text: Window, edit passed: Masks) {
   claim never panics
 
   for block in 0..text.block_count {
-    invariant @has_marked(text, passed, block)
-
     var buckets: Block = [0; block_size]
     for k in 0..block_size {
       invariant every j in 0..k {

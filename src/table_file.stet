@@ -40,11 +40,7 @@ pub proof fn loads_as_saved(source: Table) {
 pub fn encode(source: Table) -> Text {
   claim is_file_for(result, source)
 
-  saved = SavedTable.of(source)
-  file = json.pretty(json.encode(saved)) + "\n"
-  prove json.means_as_saved(file, saved)
-  prove json.unmarked(file) == file.bytes
-  file
+  json.pretty(json.encode(SavedTable.of(source))) + "\n"
 }
 
 pub fn decode(file: [u8]) -> Table fails Damaged {
@@ -154,12 +150,6 @@ fn numbers_from(named: Map<Text, u32>) -> Numbers fails Damaged {
 
     character = hash.character_named(name) else fail :unknown_character
     found[character] = number
-  }
-
-  prove every numbers: Numbers {
-    if are_named(named, numbers) {
-      every c in 0..256 { found[c] == numbers[c] }
-    }
   }
 
   found

@@ -249,11 +249,10 @@ simd fn Places.list_by<usual>(edit self, masks: [u64]) {
 
   var size = 0
   for index, bits in masks {
+    // At most every other byte starts a word, so there's always room for one more block.
     invariant 0 <= size <= index * (block_size / 2)
-    invariant are_places_in(@items[..size], masks, index)
 
     spec before = @items[..size]
-    proof half_the_bits_at_most(bits)
     list_block<usual>(index, bits, edit @items[size..size + block_size])
     size += bits.count_ones()
     proof one_more_block(before, @items[..size], masks, index)

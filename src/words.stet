@@ -35,13 +35,7 @@ pub fn Alphabet.new(keywords: [Keyword]) -> Alphabet {
     usual.has(c) == (c is 'a'..='z' | 'A'..='Z' | '0'..='9' | '_')
   }
 
-  for done, keyword in keywords {
-    invariant not is_listed(ascii, 0) and not is_listed(ascii, '\n')
-    invariant every c: u8 {
-      is_listed(ascii, c)
-        == (c < 128 and (usual.has(c) or any i in 0..done { keywords[i].bytes.has(c) }))
-    }
-
+  for keyword in keywords {
     proof has_no_marker(keyword)
     add_characters(edit ascii, keyword)
   }

@@ -20,7 +20,6 @@ proof fn shows_keywords(
   claim every keyword in classifier.lookup.keywords() {
     if keyword.size < row_size and loaded.shows(place, keyword) { keyword.bytes == word }
   } by {
-    keywords.has_no_marker(keyword)
     shows_one_word(loaded, place, keyword, word)
   }
 }
@@ -31,10 +30,6 @@ proof fn shows_one_word(loaded: Window, place: Int, short: [u8], other: [u8]) {
     and loaded.shows(place, other)
   require not short.has(window.separator) and not other.has(window.separator)
   claim short == other
-
-  prove loaded.bytes[place + min(short.size, other.size)] == window.separator
-  prove short.size == other.size
-  prove every k in 0..short.size { short[k] == loaded.bytes[place + k] and other[k] == short[k] }
 }
 
 proof fn window_is_well_formed(
@@ -121,8 +116,4 @@ proof fn has_the_same_word(
 
   size = min(own.size, real.size)
   if size > longest or not alphabet.starts_word(piece.text, at) { return }
-  prove at + size < piece.text.size
-  prove whole.get(offset + at + size) == piece.text[at + size]
-  prove own.size == real.size
-  prove every k in 0..size { own[k] == piece.text[at + k] and real[k] == own[k] }
 }

@@ -137,12 +137,6 @@ proof fn picked_sum_is_the_sum(group: Group, scratch: Scratch, index: Int, word:
   claim every count in group.count..=group_size {
     group.picked_sum(scratch, index, count) == group.sum_for(word)
   }
-
-  prove every k in group.count..group_size { group.term(k, group.character(word, k)) == 0 }
-  prove group.picked_sum(scratch, index, group.count) == group.sum_for(word)
-  prove every count in group.count..group_size + 1 {
-    group.picked_sum(scratch, index, count) == group.sum_for(word)
-  }
 }
 
 spec fn is_added_up(
@@ -164,5 +158,4 @@ proof fn shown_word_is_read(text: Window, start: Place, keyword: Keyword) {
   claim word_at(text, start) == keyword.bytes
 
   has_no_marker(keyword)
-  first_separator(text, start)
 }

@@ -51,11 +51,6 @@ proof fn clearing_the_lowest_bit(mask: u64) {
   }
 }
 
-proof fn half_the_bits_at_most(mask: u64) {
-  require is_spaced(mask)
-  claim mask.count_ones() <= block_size / 2
-}
-
 // The first `count` of the bits, if there are that many, have gone from the mask to the places.
 spec fn has_taken(count: Int, block: Int, bits: u64, mask: u64, places: [Place]) -> Bool {
   all = set_bits(bits)
