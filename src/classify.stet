@@ -36,7 +36,7 @@ pub fn Workspace.new() -> Workspace {
   Workspace { window: Window.new(), candidates: Places.new(), scratch: lookup.Scratch.new() }
 }
 
-// The workspace has the `size` bytes of the text from `at` on. Its candidates are words of those,
+// The workspace has the piece's window that starts `at`. Its candidates are words of that window,
 // each listed once, and every keyword is among them.
 spec fn Classifier.has_prepared(self, piece: Piece, at: Int, space: Workspace) -> Bool {
   (text, size) = (piece.text, window.size_at(piece, at))
