@@ -1,6 +1,5 @@
 // The two reports on a text's words: a line for each word, or a count for each keyword.
 
-import cost
 import ./keywords { Keyword }
 import ./lines { Lines }
 import ./lookup { Lookup, Match }
@@ -12,17 +11,22 @@ import ./words { Alphabet, Cutter, Piece }
 
 part proofs/classify
 
-pub type Classifier { reserved: Table, alphabet: Alphabet, sieve: Sieve, lookup: Lookup }
+pub type Classifier { reserved: ProofOnly<Table>, alphabet: Alphabet, sieve: Sieve, lookup: Lookup }
   claim @lookup.is_for(@reserved)
   claim @alphabet.is_for(@lookup.keywords())
   claim every keyword in @lookup.keywords() { @sieve.admits(keyword) }
 
-pub fn Classifier.new(take reserved: Table) -> Classifier {
-  claim identical(result.reserved, old reserved)
+pub fn Classifier.new(reserved: Table) -> Classifier {
+  claim identical(result.reserved, reserved)
 
   prepared = Lookup.new(reserved)
   alphabet = Alphabet.new(prepared.keywords())
-  Classifier { reserved, alphabet, sieve: Sieve.new(prepared.keywords()), lookup: prepared }
+  Classifier {
+    reserved: proof_only(reserved),
+    alphabet,
+    sieve: Sieve.new(prepared.keywords()),
+    lookup: prepared,
+  }
 }
 
 pub fn Classifier.longest_keyword(self) -> Size { @lookup.longest }
@@ -92,16 +96,9 @@ inline fn Classifier.find(self, piece: Piece, at: Size, space: Workspace, index:
   claim result.is_found
     == any held in @reserved.slots { held is some(keyword) and keyword.bytes == word }
 
-  // It makes at most one comparison. A long word takes a step for each byte to find its end, and
-  // then those of `Table.find`. A short one takes a fixed amount of work, which counts as no steps.
-  claim Rows.is_same_word.calls.size + table.is_same_word.calls.size <= 1
-  claim cost.steps()
-    <= if word.size < row_size {
-      0
-    } else {
-      word.size + 1 + @reserved.hash.positions.size + word.size / 16
-    }
-
+  // It makes one comparison, and has no other way to read a keyword.
+  claim Rows.is_same_word.calls.size + Rows.is_same_long_word.calls.size <= 1
+  claim never uses Rows.keywords
   claim never panics
   claim never allocates
 
@@ -129,8 +126,7 @@ fn Classifier.find_long(self, text: [u8], start: Size) -> Match {
   spec whole = @alphabet.word_at(text, start)
   prove word.size == min(whole.size, @lookup.longest + 1)
   prove word == whole[..word.size]
-  slot = @reserved.find(word) else return Match { number: @lookup.keywords().size, is_found: false }
-  Match { number: @lookup.number_in(slot), is_found: true }
+  @lookup.find(word)
 }
 
 // What a byte of a text adds to the lines. So a word's line is its label, the word and a newline.

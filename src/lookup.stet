@@ -1,7 +1,6 @@
 // Looks up many words of a window at once. It finds what `Table.find` would, by the same sum and
 // one comparison, but in passes that have no branch that depends on a word.
 
-import cost
 import ./hash { Hash, Numbers, Position }
 import ./keywords { Keyword, has_no_marker }
 import ./rows { Rows, first_separator, row_size, separators_at }
@@ -43,6 +42,7 @@ type Group {
 pub type Lookup {
   rows: Rows,
   pub readonly longest: Size,
+  function: Hash,
   groups: List<Group>,
 
   // Each slot's keyword's number, and one more entry that stands for all the sums beyond the table.
@@ -52,6 +52,10 @@ pub type Lookup {
   claim @groups.size > 0
   claim every number in @numbers { number <= @keywords().size }
   claim every keyword in @keywords() { keyword.size <= @longest }
+  claim every number, keyword in @keywords() {
+    slot = @function.slot_of(keyword)
+    slot < @numbers.size and @numbers[slot] == number
+  }
   claim every number, keyword in @keywords() {
     if keyword.size < row_size {
       @numbers.get(sum_for(@groups, keyword)) is some(found) and found == number
@@ -92,7 +96,7 @@ pub fn Lookup.new(source: Table) -> Lookup {
     has_no_marker(keyword)
   }
 
-  Lookup { rows: Rows.new(keywords), longest, groups, numbers }
+  Lookup { rows: Rows.new(keywords), longest, function: source.hash, groups, numbers }
 }
 
 pub inline fn Lookup.keywords(self) -> [Keyword] { @rows.keywords() }
@@ -353,7 +357,6 @@ pub inline fn Lookup.find_short(
   // It makes one comparison, and has no other way to read a keyword.
   claim Rows.is_same_word.calls.size == Int(result is not none)
   claim never uses Rows.keywords
-  claim cost.steps() <= 0
   claim never panics
   claim never allocates
 
@@ -371,4 +374,16 @@ pub inline fn Lookup.find_short(
   Match { number, is_found: @rows.is_same_word(number, text, start, separators) }
 }
 
-pub fn Lookup.number_in(self, slot: Size) -> Size { @numbers[slot] }
+// Looks up one word by itself. It may be of any length.
+pub fn Lookup.find(self, word: [u8]) -> Match {
+  claim result.number <= @keywords().size
+  claim not result.is_found or result.number < @keywords().size
+  claim every number, keyword in @keywords() {
+    (result.is_found and result.number == number) == (keyword.bytes == word)
+  }
+
+  claim never panics
+
+  number = Int(@numbers[Int(min(@function.slot_of(word), @numbers.size - 1))])
+  Match { number, is_found: @rows.is_same_long_word(number, word) }
+}

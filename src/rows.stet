@@ -1,11 +1,11 @@
-// The keywords, laid out for a short word's one comparison. They're private here, so that a claim
+// The keywords, laid out for a lookup's one comparison. They're private here, so that a claim
 // can say that a lookup compares them in no other way.
 
 import masks
 import ./keywords { Keyword, has_no_marker }
 import ./window { Place, Window, separator }
 
-// A *short* word fits in a row with its separator. Longer ones are left to `Table.find`.
+// A *short* word fits in a row with its separator. Longer ones are looked up one at a time.
 pub const row_size = 32
 type Row = [u8; row_size]
 
@@ -63,6 +63,11 @@ pub proof fn first_separator(text: Window, start: Place) {
   claim (separators_at(text, start) == 0) == (size == row_size) and size <= row_size
   claim size == row_size or text.bytes[start + size] == separator
   claim every k in 0..size { text.bytes[start + k] != separator }
+}
+
+// The one full string comparison of a long word's lookup.
+pub fn Rows.is_same_long_word(self, number: Size, word: [u8]) -> Bool {
+  @listed.get(number) is some(keyword) and keyword.bytes == word
 }
 
 // The one full string comparison of a short word's lookup.

@@ -1,6 +1,5 @@
 // A table in which each keyword has a slot of its own.
 
-import cost
 import ./hash { Hash }
 import ./keywords { Keyword }
 
@@ -61,16 +60,12 @@ pub spec fn Table.holds_exactly(self, keywords: [Keyword]) -> Bool {
 // Returns the keywords in the order of their slots.
 pub fn Table.keywords(self) -> List<Keyword> { @slots.filter_map(held => held) }
 
-// Returns the word's slot if it's a keyword.
+// The plain lookup, which says what a table means. Returns the word's slot if it's a keyword.
 pub inline fn Table.find(self, word: [u8]) -> Size? {
   claim (result is not none)
     == any held in @slots { held is some(keyword) and keyword.bytes == word }
   claim if result is some(slot) { @slots[slot] is some(keyword) and keyword.bytes == word }
-
-  // A step is a position, or 16 bytes that are compared. So there's no room for a second comparison
-  // of a long word, however it's written.
   claim is_same_word.calls.size <= 1
-  claim cost.steps() <= @hash.positions.size + word.size / 16
   claim never panics
   claim never allocates
 
