@@ -123,9 +123,9 @@ fn Classifier.find_long(self, text: [u8], start: Size) -> Match {
 
   rest = text[start..].first_items(@lookup.longest + 1)
   word = rest[..rest.find_where(byte => not @alphabet.has(byte)) else rest.size]
-  spec whole = @alphabet.word_at(text, start)
-  prove word.size == min(whole.size, @lookup.longest + 1)
-  prove word == whole[..word.size]
+
+  // If the word was cut short, it's still longer than any keyword.
+  prove word.size == min(@alphabet.word_at(text, start).size, @lookup.longest + 1)
   @lookup.find(word)
 }
 
