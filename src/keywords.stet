@@ -80,3 +80,8 @@ test "a bad list is refused" {
   expect parse_list([u8('a'), '\n', 0xFF]) fails :not_utf8(2)
   expect parse_list(" \n\n") fails :empty
 }
+
+test "a space that isn't ASCII is padding too, and is refused inside a keyword" {
+  expect parse_list("if\u{A0}\n\u{3000}do\n\u{A0}\n") == ["do", "if"]
+  expect parse_list("if\nend\u{A0}if\n") fails :not_one_word(2)
+}
