@@ -33,6 +33,11 @@ pub const byte_order_mark = "\u{FEFF}"
 // Returns the keywords in sorted order, so that the order of the lines can't change the table.
 // Blank lines and repeats are skipped.
 pub fn parse_list(source: [u8]) -> List<Keyword> {
+  // No kind of space ends up in a keyword, where nobody would see it.
+  claim if succeeds {
+    every keyword in result { not keyword.chars.any(character => character.is_space()) }
+  }
+
   claim if succeeds {
     every keyword in result {
       any line in lines_of(source) { line.trim() == keyword.bytes }
@@ -84,4 +89,13 @@ test "a bad list is refused" {
 test "a space that isn't ASCII is padding too, and is refused inside a keyword" {
   expect parse_list("if\u{A0}\n\u{3000}do\n\u{A0}\n") == ["do", "if"]
   expect parse_list("if\nend\u{A0}if\n") fails :not_one_word(2)
+}
+
+test "every kind of space is ignored around a keyword, and refused inside one" {
+  for code in 0..=0xFFFF {
+    space = Char.of(u32(code)) else continue
+    if not space.is_space() or space == '\n' { continue }
+    expect parse_list("{space}if{space}{space}\n{space}\nif\nà{space}") == ["if", "à"]
+    expect parse_list("if\nend{space}if") fails :not_one_word(2)
+  }
 }
