@@ -1,6 +1,9 @@
 // Keywords, and the list that a user writes them in: one on each line.
 
-// A keyword has no spaces or control characters, so it's one word in a text, and safe to print.
+import unicode
+
+// A keyword has no ASCII spaces or control characters, so it's one word in a text, and safe to
+// print. A list may have no other kind of space in one either, but a saved table may.
 pub type Keyword = Text where not it.is_empty() and it.chars.all(character => is_visible(character))
 
 fn is_visible(character: Char) -> Bool { character != ' ' and not character.is_unsafe_to_print() }
@@ -40,13 +43,13 @@ pub fn parse_list(source: [u8]) -> List<Keyword> {
 
   claim if succeeds {
     every keyword in result {
-      any line in lines_of(source) { line.trim() == keyword.bytes }
+      any line in lines_of(source) { trimmed(line) == keyword.bytes }
     }
   }
 
   claim if succeeds {
     every line in lines_of(source) {
-      line.trim().is_empty() or any keyword in result { keyword.bytes == line.trim() }
+      trimmed(line).is_empty() or any keyword in result { keyword.bytes == trimmed(line) }
     }
   }
 
@@ -57,8 +60,10 @@ pub fn parse_list(source: [u8]) -> List<Keyword> {
   var keywords = List<Keyword>(), line_number = 0
   for line in (source.strip_prefix(byte_order_mark) else source).split('\n') {
     line_number += 1
-    word = line.trim().utf8() else fail ListError.not_utf8(line_number)
+    word = unicode.trim(line.utf8() else fail ListError.not_utf8(line_number))
+    prove word.bytes == trimmed(line)
     if word.is_empty() { continue }
+    if has_space(word) { fail ListError.not_one_word(line_number) }
     keywords.push(Keyword.of(word) else fail ListError.not_one_word(line_number))
   }
 
@@ -66,6 +71,12 @@ pub fn parse_list(source: [u8]) -> List<Keyword> {
   keywords.sort()
   keywords.dedup()
   keywords
+}
+
+fn has_space(word: Str) -> Bool { word.chars.any(character => character.is_space()) }
+
+spec fn trimmed(line: [u8]) -> [u8] {
+  if line.utf8() is some(text) { unicode.trim(text).bytes } else { line }
 }
 
 spec fn lines_of(source: [u8]) -> [List<u8>] {
