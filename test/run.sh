@@ -42,5 +42,10 @@ expect_text err 'is the keyword list'
 sort -r words | "$PROGRAM" build /dev/stdin -o again > out
 cmp table again
 
+# A table that's sent to standard output has nothing else mixed into it.
+expect_exit 0 "$PROGRAM" build words -o /dev/stdout
+cmp table out
+expect_text err '4 keywords in'
+
 expect_exit 0 "$PROGRAM" --help
 expect_text out usage
