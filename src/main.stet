@@ -90,6 +90,8 @@ fn read_table(file: cli.File) -> Table {
   }
 }
 
+fn standard_output() -> Path { "/dev/stdout" }
+
 fn print(output: [u8]) {
   io.with_stdout(add => add(output)) catch e {
     fail Failure { exit: :write_failed, message: "the output is incomplete: {e.unquoted()}" }
@@ -97,6 +99,11 @@ fn print(output: [u8]) {
 }
 
 fn build(list_file: cli.File, options: Build) {
+  // Nothing is printed to the place that the table goes to.
+  claim before print(_) { io.is_same_file(options.out.path(), standard_output()) returned false }
+  claim never uses Stdout except [print]
+  claim never uses Console except [print]
+
   list = read_list(list_file)
   is_overwriting = io.is_same_file(list_file.path(), options.out.path()) catch e {
     fail Failure { exit: :write_failed, message: e.unquoted() }
