@@ -17,6 +17,7 @@
 - A list is UTF-8. Blank lines, the space around a keyword and repeats are ignored, and there are no comments, since `#define` can be a keyword.
 - A list is refused if it has no keywords, or one with a space or a control character inside it.
 - The same keywords and effort always give the same table, whatever the order of the lines or the number of cores.
+- If the table goes to standard output, as with `-o /dev/stdout`, the explanation goes to standard error.
 - A build that runs out of effort leaves any older table as it was.
 - A byte-order mark at the start of a list or a text is skipped. A text doesn't have to be UTF-8.
 - `--count` leaves out the keywords that don't occur, and lists the commonest first, with ties in byte order.

@@ -100,18 +100,19 @@ fn print(output: [u8]) {
 
 fn build(list_file: cli.File, options: Build) {
   // Nothing is printed to the place that the table goes to.
-  claim before print(_) { io.is_same_file(options.out.path(), standard_output()) returned false }
+  claim before print(_) {
+    io.is_same_file(options.out.path(), standard_output()) returned false
+  }
+
   claim never uses Stdout except [print]
   claim never uses Console except [print]
 
   list = read_list(list_file)
-  is_overwriting = io.is_same_file(list_file.path(), options.out.path()) catch e {
-    fail Failure { exit: :write_failed, message: e.unquoted() }
-  }
-
-  if is_overwriting {
+  if is_same_file(list_file.path(), options.out.path()) {
     fail Failure { exit: :bad_input, message: "--out is the keyword list" }
   }
+
+  is_to_stdout = is_same_file(options.out.path(), standard_output())
 
   built = search.build(list, options.effort) catch unseparated {
     fail Failure { exit: :out_of_effort, message: out_of_effort_message(unseparated) }
@@ -121,7 +122,14 @@ fn build(list_file: cli.File, options: Build) {
     fail Failure { exit: :write_failed, message: e.unquoted() }
   }
 
-  print(explain.summary(built))
+  summary = explain.summary(built)
+  if is_to_stdout { io.print_error(summary.trim_end()) } else { print(summary) }
+}
+
+fn is_same_file(first: Path, second: Path) -> Bool {
+  io.is_same_file(first, second) catch e {
+    fail Failure { exit: :write_failed, message: e.unquoted() }
+  }
 }
 
 fn out_of_effort_message(unseparated: search.Unseparated) -> Text {
