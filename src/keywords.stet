@@ -110,3 +110,9 @@ test "every kind of space is ignored around a keyword, and refused inside one" {
     expect parse_list("if\nend{space}if") fails :not_one_word(2)
   }
 }
+
+test "a byte-order mark or a zero-width space isn't part of a keyword" {
+  expect parse_list("\u{FEFF}if\n" + "\u{FEFF}do\n") == ["do", "if"]
+  expect parse_list("if\u{200B}\n\u{200B}\ndo\n") == ["do", "if"]
+  expect parse_list("\u{FEFF}if" + "\u{FEFF}do") fails :not_one_word(1)
+}
