@@ -43,6 +43,12 @@ pub fn parse_list(source: [u8]) -> List<Keyword> {
 
   claim if succeeds {
     every keyword in result {
+      not keyword.chars.any(character => character is '\u{200B}' | '\u{2060}' | '\u{FEFF}')
+    }
+  }
+
+  claim if succeeds {
+    every keyword in result {
       any line in lines_of(source) { trimmed(line) == keyword.bytes }
     }
   }
@@ -102,10 +108,15 @@ test "a space that isn't ASCII is padding too, and is refused inside a keyword" 
   expect parse_list("if\nend\u{A0}if\n") fails :not_one_word(2)
 }
 
+// These have no width either, but some words of Persian and some emoji are spelled with them.
+const joiners = "\u{200C}\u{200D}"
+
+test "a joiner is part of a keyword" { expect parse_list("a{joiners}b") == ["a{joiners}b"] }
+
 test "every kind of space is ignored around a keyword, and refused inside one" {
   for code in 0..=0xFFFF {
     space = Char.of(u32(code)) else continue
-    if not space.is_space() or space == '\n' { continue }
+    if not "{space}".is_blank() or space == '\n' or joiners.contains("{space}") { continue }
     expect parse_list("{space}if{space}{space}\n{space}\nif\nà{space}") == ["if", "à"]
     expect parse_list("if\nend{space}if") fails :not_one_word(2)
   }
@@ -115,4 +126,14 @@ test "a byte-order mark or a zero-width space isn't part of a keyword" {
   expect parse_list("\u{FEFF}if\n" + "\u{FEFF}do\n") == ["do", "if"]
   expect parse_list("if\u{200B}\n\u{200B}\ndo\n") == ["do", "if"]
   expect parse_list("\u{FEFF}if" + "\u{FEFF}do") fails :not_one_word(1)
+}
+
+test "joining two lists, in either order, gives the keywords of both" (
+  first: Keyword,
+  second: Keyword,
+) {
+  one = "{each("", byte_order_mark)}{first}\n"
+  other = "{each("", byte_order_mark)}{second}\r\n"
+  both = (parse_list(one) + parse_list(other)) catch _ { return }
+  expect parse_list(each(one + other, other + one)) == Set.of(both).keys().sorted()
 }
