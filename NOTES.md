@@ -15,11 +15,12 @@
 
 ## Other rules
 - A list is UTF-8. Blank lines, the space around a keyword and repeats are ignored, and there are no comments, since `#define` can be a keyword.
+- A space in a list is any of Unicode's white space, a zero-width space, a word joiner or a byte-order mark. So lists that start with a mark can be joined.
 - A list is refused if it has no keywords, or one with a space or a control character inside it.
 - The same keywords and effort always give the same table, whatever the order of the lines or the number of cores.
 - If the table goes to standard output, as with `-o /dev/stdout`, the explanation goes to standard error.
 - A build that runs out of effort leaves any older table as it was.
-- A byte-order mark at the start of a list or a text is skipped. A text doesn't have to be UTF-8.
+- A byte-order mark at the start of a text is skipped. A text doesn't have to be UTF-8.
 - `--count` leaves out the keywords that don't occur, and lists the commonest first, with ties in byte order.
 - A text file is read as far as it went when it was opened. If it becomes shorter meanwhile, that's an error.
 - The labels come out while a text is still arriving.

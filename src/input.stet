@@ -2,8 +2,9 @@
 
 import io
 import ./classify { Classifier }
-import ./keywords { byte_order_mark }
 import ./words { Cutter, OwnedPiece }
+
+const byte_order_mark = "\u{FEFF}"
 
 pub type PieceSize = Size where it > 0
 

@@ -31,8 +31,6 @@ pub ListError is Shown {
   }
 }
 
-pub const byte_order_mark = "\u{FEFF}"
-
 // Returns the keywords in sorted order, so that the order of the lines can't change the table.
 // Blank lines and repeats are skipped.
 pub fn parse_list(source: [u8]) -> List<Keyword> {
@@ -49,12 +47,12 @@ pub fn parse_list(source: [u8]) -> List<Keyword> {
 
   claim if succeeds {
     every keyword in result {
-      any line in lines_of(source) { trimmed(line) == keyword.bytes }
+      any line in source.parts('\n') { trimmed(line) == keyword.bytes }
     }
   }
 
   claim if succeeds {
-    every line in lines_of(source) {
+    every line in source.parts('\n') {
       trimmed(line).is_empty() or any keyword in result { keyword.bytes == trimmed(line) }
     }
   }
@@ -64,9 +62,9 @@ pub fn parse_list(source: [u8]) -> List<Keyword> {
   }
 
   var keywords = List<Keyword>(), line_number = 0
-  for line in (source.strip_prefix(byte_order_mark) else source).split('\n') {
+  for line in source.split('\n') {
     line_number += 1
-    word = unicode.trim(line.utf8() else fail ListError.not_utf8(line_number))
+    word = trim(line.utf8() else fail ListError.not_utf8(line_number))
     prove word.bytes == trimmed(line)
     if word.is_empty() { continue }
     if has_space(word) { fail ListError.not_one_word(line_number) }
@@ -79,14 +77,20 @@ pub fn parse_list(source: [u8]) -> List<Keyword> {
   keywords
 }
 
-fn has_space(word: Str) -> Bool { word.chars.any(character => character.is_space()) }
+fn trim(text: Str) -> Str { unicode.trim_where(text, is_space) }
 
-spec fn trimmed(line: [u8]) -> [u8] {
-  if line.utf8() is some(text) { unicode.trim(text).bytes } else { line }
+fn has_space(word: Str) -> Bool { word.chars.any(is_space) }
+
+// Unicode's white space leaves out the spaces that have no width. The last is the byte-order mark.
+fn is_space(character: Char) -> Bool {
+  // parse_list's claims trim by this too, so they wouldn't see it take a letter for a space.
+  claim if result { is_blank_char(Int(character)) }
+
+  character.is_space() or character is '\u{200B}' | '\u{2060}' | '\u{FEFF}'
 }
 
-spec fn lines_of(source: [u8]) -> [List<u8>] {
-  (source.strip_prefix(byte_order_mark) else source).parts('\n')
+spec fn trimmed(line: [u8]) -> [u8] {
+  if line.utf8() is some(text) { trim(text).bytes } else { line }
 }
 
 test "a list is sorted, without its blank lines, padding and repeats" {
@@ -132,8 +136,8 @@ test "joining two lists, in either order, gives the keywords of both" (
   first: Keyword,
   second: Keyword,
 ) {
-  one = "{each("", byte_order_mark)}{first}\n"
-  other = "{each("", byte_order_mark)}{second}\r\n"
+  one = "{each("", "\u{FEFF}")}{first}\n"
+  other = "{each("", "\u{FEFF}")}{second}\r\n"
   both = (parse_list(one) + parse_list(other)) catch _ { return }
   expect parse_list(each(one + other, other + one)) == Set.of(both).keys().sorted()
 }
