@@ -41,6 +41,24 @@ test "each keyword's sum is worked out" {
     """
 }
 
+// Every number is 0, so the keywords' lengths have to differ.
+fn by_length(list: [Keyword], chosen: List<Position> = []) -> Table {
+  slot_count = 1 + (list.map(keyword => keyword.size).max() else 0)
+  Table.new(Hash { positions: chosen, numbers: [0; 256] }, list, slot_count)
+    else panic("these don't collide")
+}
+
+test "a very long keyword doesn't widen the other keywords' lines" {
+  long = Keyword("k".repeat(1000))
+  expect sums(by_length(["if", "continue", long])) == """
+    Slot  Keyword   Sum
+       2  if        2
+       8  continue  8
+    1000  {long}  1000
+
+    """
+}
+
 test describe {
   Position { offset: 0 }               => "the first"
   Position { offset: -1, weight: 3 }   => "the last, 3 times"
