@@ -59,6 +59,14 @@ test "a very long keyword doesn't widen the other keywords' lines" {
     """
 }
 
+test "a keyword adds no more to the explanation than itself and a terminal's line" (
+  lengths: List<u8>,
+) {
+  list = Set.of(lengths).keys().map(length => Keyword("k".repeat(1 + 2 * Int(length))))
+  source = by_length(list, [Position { offset: -1 }])
+  expect summary(source).size + sums(source).size <= 400 + list.sum(keyword => keyword.size + 80)
+}
+
 test describe {
   Position { offset: 0 }               => "the first"
   Position { offset: -1, weight: 3 }   => "the last, 3 times"
