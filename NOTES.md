@@ -20,6 +20,7 @@
 - The same keywords and effort always give the same table, whatever the order of the lines or the number of cores.
 - If the table goes to standard output, as with `-o /dev/stdout`, the explanation goes to standard error.
 - A build that runs out of effort leaves any older table as it was.
+- `explain` lines up the sums of the keywords that are up to 40 columns wide. A wider one's sum just follows it.
 - A byte-order mark at the start of a text is skipped. A text doesn't have to be UTF-8.
 - `--count` leaves out the keywords that don't occur, and lists the commonest first, with ties in byte order.
 - A text file is read as far as it went when it was opened. If it becomes shorter meanwhile, that's an error.

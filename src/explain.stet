@@ -8,6 +8,9 @@ import ./table { Table }
 
 const numbers_per_line = 10
 
+// A keyword that's wider than this pushes its own sum to the right, and not everyone else's.
+const max_keyword_column = 40
+
 // The table's size, its positions and its numbers.
 pub fn summary(source: Table) -> Text {
   held = source.keywords().sorted()
@@ -21,10 +24,17 @@ pub fn summary(source: Table) -> Text {
 
 // The sum that gives each keyword's slot.
 pub fn sums(source: Table) -> Text {
-  var rows: List<List<Text>> = [["Slot", "Keyword", "Sum"]]
+  heading = "Keyword"
+  var width = heading.size
+  for keyword in source.keywords() {
+    own_width = unicode.display_width(keyword)
+    if own_width <= max_keyword_column { width = max(width, own_width) }
+  }
+
+  var rows: List<List<Text>> = [["Slot", "{unicode.pad_end(heading, width)}  Sum"]]
   for slot, held in source.slots {
     if held is some(keyword) {
-      rows.push(["{slot}", keyword, sum_for(keyword, source.hash)])
+      rows.push(["{slot}", "{unicode.pad_end(keyword, width)}  {sum_for(keyword, source.hash)}"])
     }
   }
 
