@@ -67,6 +67,12 @@ test "a keyword adds no more to the explanation than itself and a terminal's lin
   expect summary(source).size + sums(source).size <= 400 + list.sum(keyword => keyword.size + 80)
 }
 
+test "a table from elsewhere is explained in good time, however many positions it has" {
+  list = List.filled_by(30, n => Keyword("k".repeat(n + 1)))
+  chosen = List.filled_by(30_000, offset => Position { offset })
+  expect summary(by_length(list, chosen)).count("without it, no keywords look alike") == chosen.size
+}
+
 test describe {
   Position { offset: 0 }               => "the first"
   Position { offset: -1, weight: 3 }   => "the last, 3 times"
