@@ -1,3 +1,5 @@
+import ./samples
+
 // This is made by hand, so that tuning the search doesn't change what's expected here.
 fn sample(chosen: List<Position>) -> Table {
   var numbers = [u32(0); 256]
@@ -71,6 +73,32 @@ test "a table from elsewhere is explained in good time, however many positions i
   list = List.filled_by(30, n => Keyword("k".repeat(n + 1)))
   chosen = List.filled_by(30_000, offset => Position { offset })
   expect summary(by_length(list, chosen)).count("without it, no keywords look alike") == chosen.size
+}
+
+type Shape = many_keywords | long_keyword | many_offsets | one_offset_many_times
+
+// A table that's large in just one way. Work that grows as its square can't end within a test.
+fn large(shape: Shape) -> Table {
+  size = 1 << 16
+  few = List.filled_by(30, n => Keyword("k".repeat(n + 1)))
+  match shape {
+    :many_keywords => {
+      var numbers = [u32(0); 256]
+      numbers['1'] = 1
+      bits = List.filled_by(16, offset => Position { offset, weight: u32(1) << offset })
+      Table.new(Hash { positions: bits, numbers }, samples.binary(16), 16 + size)
+        else panic("each has its own binary number")
+    }
+    :long_keyword => by_length(few + [Keyword("k".repeat(16 * size))], [Position { offset: -1 }])
+    :many_offsets => by_length(few, List.filled_by(size, n => Position { offset: -1 - n }))
+    :one_offset_many_times => by_length(few, List.filled(size, Position { offset: 29 }))
+  }
+}
+
+test "a table that's large in any way gets a line for each position and each keyword" {
+  source = large(each(Shape.all))
+  expect summary(source).count("without it") == source.hash.positions.size
+  expect sums(source).lines().size == 1 + source.keywords().size
 }
 
 test describe {
