@@ -43,19 +43,17 @@ pub fn sums(source: Table) -> Text {
 
 fn positions_section(held: [Keyword], chosen: [Position]) -> Text {
   var rows = List<List<Text>>()
-  for index, position in chosen {
-    others = chosen[..index] + chosen[index + 1..]
-    rows.push(["  {describe(position)}", "without it, {confusion(held, others)}"])
-  }
+  positions.leave_out_each(held, chosen, (position, alike) => {
+    rows.push(["  {describe(position)}", "without it, {confusion(held, alike)}"])
+  })
 
-  "By length alone, {confusion(held, [])}.\n"
+  "By length alone, {confusion(held, positions.lookalikes(held, []))}.\n"
     + "So a word's slot is its length plus the numbers of these characters, if it has them:\n"
     + unicode.format_table(rows, [])
 }
 
-// Says which keywords these positions can't tell apart.
-fn confusion(held: [Keyword], chosen: [Position]) -> Text {
-  alike = positions.lookalikes(held, chosen)
+// Says how many keywords look alike, and names the first pair.
+fn confusion(held: [Keyword], alike: [(Int, Int)]) -> Text {
   (second, first) = alike.min_by(((_, earliest)) => earliest) else return "no keywords look alike"
   count = alike.size + Set.of(alike.map(((_, earliest)) => earliest)).size
   pair = "\"{held[first]}\" and \"{held[second]}\""

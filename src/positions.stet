@@ -51,6 +51,19 @@ pub fn lookalikes(keywords: [Keyword], positions: [Position]) -> List<(Int, Int)
   tally.repeats(keywords.map(keyword => fingerprint(keyword, positions)))
 }
 
+// Calls `visit` with each position, and the lookalikes that there would be without it.
+pub fn leave_out_each(
+  keywords: [Keyword],
+  positions: [Position],
+  visit: fn(Position, [(Int, Int)]),
+) {
+  prints = keywords.map(keyword => fingerprint(keyword, positions))
+  var tally = Tally.new()
+  for position in positions {
+    visit(position, tally.repeats(without(position, keywords, prints)))
+  }
+}
+
 fn fingerprint(word: [u8], positions: [Position]) -> u64 {
   var sum = u64(word.size)
   for position in positions { sum = sum +% fingerprint_part(word, position) }
@@ -60,6 +73,11 @@ fn fingerprint(word: [u8], positions: [Position]) -> u64 {
 fn fingerprint_part(word: [u8], position: Position) -> u64 {
   character = position.character_in(word) else return 0
   random_numbers[character] *% u64(position.weight)
+}
+
+// Takes a position back out of the keywords' fingerprints.
+fn without(position: Position, keywords: [Keyword], prints: [u64]) -> List<u64> {
+  List.filled_by(prints.size, i => prints[i] -% fingerprint_part(keywords[i], position))
 }
 
 fn add(edit chosen: List<Position>, position: Position) {
@@ -147,8 +165,7 @@ fn find_needless(keywords: [Keyword], chosen: [Position], edit effort: Effort) -
   var tally = Tally.new()
   for index, position in chosen {
     effort.spend(steps_per_count * keywords.size)
-    without = List.filled_by(prints.size, i => prints[i] -% fingerprint_part(keywords[i], position))
-    if tally.count_equal_pairs(without) == 0 { return index }
+    if tally.count_equal_pairs(without(position, keywords, prints)) == 0 { return index }
   }
 
   none

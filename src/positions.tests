@@ -29,6 +29,22 @@ fn expect_all_needed_and_enough(keywords: [Keyword]) {
   }
 }
 
+test "leaving a position out gives the lookalikes of the others" (
+  spellings: Spellings,
+  drawn: List<(i8, Weight)>,
+) {
+  list = samples.list_of(spellings)
+  chosen = drawn.map(((offset, weight)) => Position { offset: offset % 6, weight })
+  var index = 0
+  leave_out_each(list, chosen, (position, alike) => {
+    expect position == chosen[index]
+    expect alike == lookalikes(list, chosen[..index] + chosen[index + 1..])
+    index += 1
+  })
+
+  expect index == chosen.size
+}
+
 test "no position is chosen if the lengths differ" {
   expect chosen_for(["if", "for", "else"]).is_empty()
 }
