@@ -31,7 +31,11 @@ pub fn Classifier.new(reserved: Table) -> Classifier {
 
 pub fn Classifier.longest_keyword(self) -> Size { @lookup.longest }
 
-pub fn Classifier.cutter(self) -> Cutter { Cutter.new(@alphabet, @lookup.longest) }
+pub fn Classifier.cutter(self) -> Cutter {
+  claim result.is_for(@alphabet, @longest_keyword())
+
+  Cutter.new(@alphabet, @lookup.longest)
+}
 
 // The memory that classifying works in. It's large, so use it for many pieces.
 pub type Workspace { window: Window, candidates: Places, scratch: lookup.Scratch }

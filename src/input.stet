@@ -15,6 +15,11 @@ pub type Input = large_file(LargeFile) | stream(Stream)
 
 // Opens standard input if there's no path.
 pub fn open(path: Path?, classifier: Classifier, piece_size: PieceSize) -> Input {
+  claim if succeeds and result is :large_file(large) {
+    large.overlap == classifier.longest_keyword() + 1
+      and any io.File.stat(_) returned found { large.size == found.size }
+  }
+
   opened = if path is some(named) { some(io.open(named)) } else { io.open_stdin() }
   file = take opened else return :stream(Stream.new(io.stdin(), classifier))
   stat = file.stat()

@@ -127,9 +127,16 @@ pub type Cutter {
   // The last byte that was passed on, and then the bytes that haven't been.
   held: List<u8> = ['\n'],
 }
-  claim @held.size > 0
+  // It never holds back more of a text than the longest keyword.
+  claim 1 <= @held.size <= 1 + @longest
+
+pub spec fn Cutter.is_for(self, alphabet: Alphabet, longest_keyword: Size) -> Bool {
+  @alphabet == alphabet and @longest == longest_keyword
+}
 
 pub fn Cutter.new(alphabet: Alphabet, longest_keyword: Size) -> Cutter {
+  claim result.is_for(alphabet, longest_keyword) and result.held == ['\n']
+
   Cutter { alphabet, longest: longest_keyword }
 }
 
@@ -139,6 +146,7 @@ pub fn Cutter.feed(edit self, arrived: [u8]) -> OwnedPiece {
   claim result.text == old @held + arrived and 1 == result.start <= result.end <= result.text.size
   claim @held == result.text[result.end - 1..]
   claim result.borrow().has_enough(@alphabet, @longest)
+  claim @is_for(old @alphabet, old @longest)
 
   text = concat([@held[..], arrived])
   tail = text[1..].last_items(@longest + 1)
@@ -151,6 +159,7 @@ pub fn Cutter.feed(edit self, arrived: [u8]) -> OwnedPiece {
 pub fn Cutter.finish(edit self) -> OwnedPiece {
   claim result.text == old @held + ['\n'] and result.start == 1 and result.end == result.text.size
   claim result.borrow().has_enough(@alphabet, @longest)
+  claim @is_for(old @alphabet, old @longest)
 
   @feed("\n")
 }
