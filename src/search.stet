@@ -20,11 +20,19 @@ pub fn build(keywords: [Keyword], steps: Size) -> Table fails Unseparated {
     groups.size > 0 and are_the_clashes(groups, keywords, separate(keywords, steps).hash)
   }
 
+  claim if fails { separate(keywords, steps).effort.steps_left == 0 }
+
   Attempt { hash, counted, assignment, effort } = separate(keywords, steps)
 
   // The numbers so far may be enough even if the effort ran out, so the slots decide.
   crowded = sharing_a_slot(keywords, hash)
-  if not crowded.is_empty() { fail Unseparated { groups: crowded } }
+  if not crowded.is_empty() {
+    if effort.steps_left > 0 {
+      panic("a search with effort to spare separates the keywords")
+    }
+
+    fail Unseparated { groups: crowded }
+  }
 
   var effort_left = copy effort
   smallest = shrink.shrink(keywords, counted, assignment, edit effort_left)
