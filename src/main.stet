@@ -99,6 +99,8 @@ fn print(output: [u8]) {
 }
 
 fn build(list_file: cli.File, options: Build) {
+  claim if succeeds { io.save returned _ }
+
   // Nothing is printed to the place that the table goes to.
   claim before print(_) {
     io.is_same_file(options.out.path(), standard_output()) returned false
