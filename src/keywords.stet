@@ -61,6 +61,21 @@ pub fn parse_list(source: [u8]) -> List<Keyword> {
     every i in 1..result.size { result[i - 1] < result[i] }
   }
 
+  // A list is only refused for the reason that's given, and the line that's named is at fault.
+  claim if fails ListError.not_utf8(number) {
+    source.parts('\n').get(number - 1) is some(line) and line.utf8() is none
+  }
+
+  claim if fails ListError.not_one_word(number) {
+    source.parts('\n').get(number - 1) is some(line)
+      and line.utf8() is some(text)
+      and trim(text).chars.any(character => is_space(character) or character.is_unsafe_to_print())
+  }
+
+  claim if fails ListError.empty {
+    every line in source.parts('\n') { trimmed(line).is_empty() }
+  }
+
   var keywords = List<Keyword>(), line_number = 0
   for line in source.split('\n') {
     line_number += 1
