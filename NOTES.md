@@ -1,9 +1,11 @@
 # Notes
 
 ## Open questions about the spec
-- **Anagrams.** With one number for each character, no plain choice of positions separates `aa`, `ab` and `ba`. Here a position may count more than once in the sum. That's done wherever it tells as much as a new position would.
-- **What a word is.** The spec doesn't say how a text is split. Here it depends on the keywords: see README.md.
-- **What a character is.** Here it's a byte, so `é` is two characters.
+- **Anagrams.** With one number for each character, no plain choice of positions separates `aa`, `ab` and `ba`. Here a position may count more than once in the sum. That's done wherever it tells as much as a new position would. The spec only speaks of adding the numbers. The alternative is to give up on such lists.
+- **What a word is.** The spec doesn't say how a text is split. Here it depends on the keywords: see README.md. So if `(` is a keyword, the `if` in `if(x)` isn't found. Nor is one that's next to a curly quote or a no-break space, since those aren't ASCII. The alternative is a fixed rule, or an option.
+- **What a character is.** Here it's a byte, so `é` is two characters, and doesn't match an `e` with a combining accent.
+- **Invisible characters.** Those that aren't spaces, such as a soft hyphen or a joiner, stay in a keyword, which then doesn't match the word that it looks like. Refusing them would also refuse some Persian words and emoji.
+- **How tiny.** A table of 20,000 words can have 250 slots for each, and a build still succeeds. The alternative is a limit, above which it fails.
 
 ## Rules that must always hold
 1. Every keyword has a slot of its own, which is its length plus the numbers of its characters at the chosen positions.
