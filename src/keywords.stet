@@ -97,7 +97,7 @@ fn trim(text: Str) -> Str { unicode.trim_where(text, is_space) }
 fn has_space(word: Str) -> Bool { word.chars.any(is_space) }
 
 // Unicode's white space leaves out the spaces that have no width. The last is the byte-order mark.
-fn is_space(character: Char) -> Bool {
+pub fn is_space(character: Char) -> Bool {
   // parse_list's claims trim by this too, so they wouldn't see it take a letter for a space.
   claim if result { is_blank_char(Int(character)) }
 
