@@ -1,5 +1,7 @@
 // Keyword lists that several modules' tests use.
 import ./keywords { Keyword }
+import ./table { Table }
+import ./tokens { Token }
 
 const c_list: [u8] = embed "../samples/c.txt"
 const python_list: [u8] = embed "../samples/python.txt"
@@ -21,4 +23,14 @@ pub fn list_of(spellings: Spellings) -> List<Keyword> { Set.of(spellings.map(spe
 // Every word of this length that's made of 0 and 1, which is as many anagrams as a list can have.
 pub fn binary(length: Size) -> List<Keyword> {
   List.filled_by(1 << length, n => Keyword(n.to_radix(2, length)))
+}
+
+// Gives each keyword a token of its own, which is by turns a number and a name.
+pub fn with_tokens(source: Table) -> Table {
+  var given = tokens.Tokens()
+  for n, keyword in source.keywords().sorted() {
+    given[keyword] = Token(if n % 2 == 0 { "{n}" } else { "T_{n}" })
+  }
+
+  source.with_tokens(given) else panic("each keyword has a token")
 }

@@ -29,3 +29,13 @@ test "there's no table if two keywords collide, or one doesn't fit" {
   expect Table.new(by_first_character(), ["else", "for"], 9) is none
   expect Table.new(by_first_character(), ["if"], 6) is none
 }
+
+test "tokens have to be for just the table's keywords" {
+  made = Table.new(by_first_character(), ["do", "if"], 7) else panic("these don't collide")
+  expect made.token_of("if") is none
+
+  given = made.with_tokens(tokens.parse_list("if 1\ndo T_DO")) else panic("each has a token")
+  expect given.token_of("if") == "1" and given.token_of("do") == "T_DO"
+  expect made.with_tokens(tokens.parse_list(each("if 1", "if 1\nda 2", "if 1\ndo 2\nfor 3")))
+    is none
+}

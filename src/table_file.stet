@@ -5,18 +5,28 @@ import json { Json }
 import ./hash { Hash, Numbers, Position }
 import ./keywords { Keyword }
 import ./table { Table }
+import ./tokens { Token, Tokens }
 
 // Even the empty slots are listed, so a small file can't ask for a lot of memory.
 data SavedTable {
   positions: List<Position>,
   numbers: Map<Text, u32>,  // by the character's name, without those that are 0
   slots: List<Keyword?>,
+  tokens: Tokens? = none,
   checksum: u32,
 }
 
-SavedTable is Json { is_saved = true }
+SavedTable is Json {
+  is_saved = true
+  null_is_none = false
+}
 
-pub type Damaged = unreadable(json.Error) | wrong_checksum | unknown_character | misplaced_keyword
+pub type Damaged =
+  | unreadable(json.Error)
+  | wrong_checksum
+  | unknown_character
+  | misplaced_keyword
+  | unmatched_tokens
 
 pub Damaged is Shown {
   fn text(self) -> LogLine {
@@ -26,6 +36,7 @@ pub Damaged is Shown {
       :unknown_character =>
         "the table is damaged: it has a number for something that isn't a character"
       :misplaced_keyword => "the table is damaged: a keyword isn't in the slot that its sum gives"
+      :unmatched_tokens => "the table is damaged: its tokens aren't for just its keywords"
     }
   }
 }
@@ -33,8 +44,12 @@ pub Damaged is Shown {
 // Every table can be loaded again, and is then just as it was.
 pub proof fn loads_as_saved(source: Table) {
   claim if encode(source) returns file {
-    decode(file) returns loaded and loaded.hash == source.hash and loaded.slots == source.slots
+    decode(file) returns loaded and is_same_table(loaded, source)
   }
+}
+
+spec fn is_same_table(one: Table, other: Table) -> Bool {
+  one.hash == other.hash and one.slots == other.slots and one.tokens == other.tokens
 }
 
 pub fn encode(source: Table) -> Text {
@@ -45,9 +60,7 @@ pub fn encode(source: Table) -> Text {
 
 pub fn decode(file: [u8]) -> Table fails Damaged {
   claim every source: Table {
-    if is_file_for(file, source) {
-      succeeds and result.hash == source.hash and result.slots == source.slots
-    }
+    if is_file_for(file, source) { succeeds and is_same_table(result, source) }
   }
 
   saved = json.decode_saved<SavedTable>(file) catch reason { fail :unreadable(reason) }
@@ -67,6 +80,7 @@ fn SavedTable.of(source: Table) -> SavedTable {
     positions: source.hash.positions,
     numbers: by_name(source.hash.numbers),
     slots: source.slots,
+    tokens: source.tokens,
     checksum: 0,
   }
 
@@ -78,36 +92,40 @@ spec fn SavedTable.describes(self, source: Table) -> Bool {
   @positions == source.hash.positions
     and are_named(@numbers, source.hash.numbers)
     and @slots == source.slots
+    and @tokens == source.tokens
     and @checksum == @expected_checksum()
 }
 
 fn SavedTable.load(self) -> Table fails Damaged {
   claim if succeeds { @checksum == @expected_checksum() }
   claim every source: Table {
-    if @describes(source) {
-      succeeds and result.hash == source.hash and result.slots == source.slots
-    }
+    if @describes(source) { succeeds and is_same_table(result, source) }
   }
 
   if @checksum != @expected_checksum() { fail :wrong_checksum }
   stored = Hash { positions: @positions, numbers: numbers_from(@numbers) }
-  Table.from_slots(stored, @slots) else fail :misplaced_keyword
+  loaded = Table.from_slots(stored, @slots) else fail :misplaced_keyword
+  given = @tokens else return loaded
+  loaded.with_tokens(given) else fail :unmatched_tokens
 }
 
 // Without this, damage to a letter that the hash doesn't read would turn a keyword into another
-// word.
+// word, and a table that had lost its tokens would pass for one that never had any.
 fn SavedTable.expected_checksum(self) -> u32 {
-  checksum_of(@positions, @numbers.entry_list(), @slots)
+  checksum_of(@positions, @numbers.entry_list(), @slots, @tokens?.entry_list())
 }
 
-// This takes the Map's entries, so that a proof can see that a copy of it has the same checksum.
+// This takes the Maps' entries, so that a proof can see that a copy has the same checksum.
 fn checksum_of(
   take positions: List<Position>,
   numbers: [MapEntry<Text, u32>],
   take slots: List<Keyword?>,
+  token_entries: List<MapEntry<Keyword, Token>>?,
 ) -> u32 {
   named = Map.of(numbers, entry => (entry.key, entry.value))
-  crc.crc32(0, json.encode((positions, named, slots)))
+  entries = token_entries else return crc.crc32(0, json.encode((positions, named, slots)))
+  by_keyword = Map.of(entries, entry => (entry.key, entry.value))
+  crc.crc32(0, json.encode((positions, named, slots, by_keyword)))
 }
 
 spec fn are_named(named: Map<Text, u32>, numbers: Numbers) -> Bool {
