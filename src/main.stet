@@ -10,15 +10,22 @@ import ./search
 import ./spread
 import ./table { Table }
 import ./table_file
+import ./tokens { Tokens }
 
 // A file is only saved where the command line says, and if that isn't the list. It's the table that
-// the search returned for the list that was read, and nothing else is ever written.
+// the search returned for the list that was read, with the list's tokens, and nothing else is ever
+// written.
 claim before io.save(path, file, _) {
   any cli.read<Command>(_, _, _, _, _) returned :build(list_file, options) {
     path == options.out.path()
       and io.is_same_file(list_file.path(), path) returned false
       and (any read_whole(from) returned source {
-        from.path() == list_file.path() and is_table_for(file, source, options.effort)
+        from.path() == list_file.path()
+          and if options.tokens {
+            is_table_with_tokens_for(file, source, options.effort)
+          } else {
+            is_table_for(file, source, options.effort)
+          }
       })
   }
 }
@@ -34,6 +41,18 @@ spec fn is_table_for(file: [u8], source: [u8], effort: Size) -> Bool {
   }
 }
 
+spec fn is_table_with_tokens_for(file: [u8], source: [u8], effort: Size) -> Bool {
+  any tokens.parse_list(parsed) returned given {
+    parsed == source
+      and (any search.build(searched, steps) returned built {
+        searched == given.keys().sorted()
+          and steps == effort
+          and built.with_tokens(given) is some(made)
+          and file == table_file.encode(made).bytes
+      })
+  }
+}
+
 // Builds a small collision-free table from a list of keywords.
 type Command =
   | build(list: cli.File, Build)  // search for a table, given one keyword on each line
@@ -43,6 +62,7 @@ type Command =
 data Build {
   out: cli.File,                 // where to write the table
   effort: Size = 1_000_000_000,  // how many steps the search may take
+  tokens: Bool,                  // each keyword is followed by its token, a name or a number
 }
 
 data Classify {
@@ -76,9 +96,14 @@ fn read_whole(file: cli.File) -> List<u8> {
   }
 }
 
-fn read_list(file: cli.File) -> List<Keyword> {
+// The keywords are sorted, with or without tokens, so that both give the same search.
+fn read_list(file: cli.File, has_tokens: Bool) -> (List<Keyword>, Tokens?) {
   source = read_whole(file)
-  keywords.parse_list(source) catch e {
+  {
+    if not has_tokens { return (keywords.parse_list(source), none) }
+    given = tokens.parse_list(source)
+    (given.keys().sorted(), some(given))
+  } catch e {
     fail Failure { exit: :bad_input, message: "{file.text()}: {e}" }
   }
 }
@@ -109,15 +134,19 @@ fn build(list_file: cli.File, options: Build) {
   claim never uses Stdout except [print]
   claim never uses Console except [print]
 
-  list = read_list(list_file)
+  (list, given) = read_list(list_file, options.tokens)
   if is_same_file(list_file.path(), options.out.path()) {
     fail Failure { exit: :bad_input, message: "--out is the keyword list" }
   }
 
   is_to_stdout = is_same_file(options.out.path(), standard_output())
 
-  built = search.build(list, options.effort) catch unseparated {
+  var built = search.build(list, options.effort) catch unseparated {
     fail Failure { exit: :out_of_effort, message: out_of_effort_message(unseparated) }
+  }
+
+  if given is some(by_keyword) {
+    built = built.with_tokens(by_keyword) else panic("the table has just the list's keywords")
   }
 
   io.save(options.out.path(), table_file.encode(built)) catch e {

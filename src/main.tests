@@ -145,6 +145,66 @@ test "build refuses bad input" with scenarios {
   })
 }
 
+const token_list =
+  "while  T_LOOP\r\nif T_IF\n\n for\tT_LOOP \nelse\u{A0}2147483647\nif T_IF\nreturn 0\n"
+
+fn saved_table(path: Str) -> Table {
+  table_file.decode(read_file(path) else panic("no table was written"))
+}
+
+test "build --tokens saves each keyword's token" with scenarios {
+  summary = """
+    5 keywords in 7 slots
+
+    A word's slot is just its length, since that tells every keyword apart.
+
+    """
+  with_tool(() => {
+    write_file("list", token_list)
+    expect run_command("build list -o table --tokens") == CommandResult { stdout: summary }
+    saved = saved_table("table")
+    expect saved.keywords().map(keyword => "{keyword}={saved.token_of(keyword) else "none"}")
+      == ["if=T_IF", "for=T_LOOP", "else=2147483647", "while=T_LOOP", "return=0"]
+  })
+}
+
+test "tokens change nothing else about a build, and nor does the order of their lines" (
+  first: Spelling,
+  rest: Spellings,
+) with scenarios {
+  list = [samples.spell(first)] + rest.map(samples.spell)
+  lines = list.map(keyword => "{keyword} T_{keyword.bytes.reversed().utf8_lossy()}")
+  with_tool(() => {
+    write_file("plain", list.join("\n"))
+    write_file("list", lines.join("\n"))
+    write_file("reversed", lines.reversed().join("\n"))
+    expected = run_command("build plain -o without --effort 300000")
+    expect run_command("build list -o table --effort 300000 --tokens") == expected
+    expect run_command("build reversed -o again --effort 300000 --tokens") == expected
+    expect read_file("again") == read_file("table")
+    (saved, without) = (saved_table("table"), saved_table("without"))
+    expect saved.hash == without.hash and saved.slots == without.slots and without.tokens is none
+  })
+}
+
+test "build --tokens refuses a bad list, and writes nothing" with scenarios {
+  (list, message) = each(
+    ("typedef T_TYPE\nif T_IF\ntypedef T_DEF\n", "line 1 and line 3 give typedef different tokens"),
+    (
+      "if 7\nelse 010\n",
+      "line 2 has a token that isn't a name, or a number from 0 to 2147483647 with no leading zeros",
+    ),
+    ("if 7\nelse\n", "line 2 has no token after its keyword"),
+    ("if 7\nelse 8 9\n", "line 2 has more than a keyword and a token"),
+    ("\n", "there are no keywords"),
+  )
+  with_tool(() => {
+    write_file("list", list)
+    expect run_command("build list -o table --tokens") == refusal(2, "list: {message}")
+    expect read_file("table") is none
+  })
+}
+
 test "whatever fails, the table is the old one or the new one" with scenarios {
   with_tool(() => {
     expect run_command("build more -o table").exit_code == 0
