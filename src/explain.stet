@@ -8,8 +8,9 @@ import ./table { Table }
 
 const numbers_per_line = 10
 
-// A keyword that's wider than this pushes its own sum to the right, and not everyone else's.
-const max_keyword_column = 40
+// A keyword or a token that's wider than this pushes its own sum to the right, and not everyone
+// else's.
+const max_column_width = 40
 
 // The table's size, its positions and its numbers.
 pub fn summary(source: Table) -> Text {
@@ -22,23 +23,37 @@ pub fn summary(source: Table) -> Text {
   "{size}\n{positions_section(held, source.hash.positions)}\n{numbers_section(held, source.hash)}"
 }
 
-// The sum that gives each keyword's slot.
+// The sum that gives each keyword's slot, and its token if it has one.
 pub fn sums(source: Table) -> Text {
-  heading = "Keyword"
-  var width = heading.size
-  for keyword in source.keywords() {
-    own_width = unicode.display_width(keyword)
-    if own_width <= max_keyword_column { width = max(width, own_width) }
+  keyword_width = column_width("Keyword", source.keywords())
+  var heading = unicode.pad_end("Keyword", keyword_width), token_width = 0
+  if source.tokens is some(given) {
+    token_width = column_width("Token", given.values())
+    heading.add("  {unicode.pad_end("Token", token_width)}")
   }
 
-  var rows: List<List<Text>> = [["Slot", "{unicode.pad_end(heading, width)}  Sum"]]
+  var rows: List<List<Text>> = [["Slot", "{heading}  Sum"]]
   for slot, held in source.slots {
-    if held is some(keyword) {
-      rows.push(["{slot}", "{unicode.pad_end(keyword, width)}  {sum_for(keyword, source.hash)}"])
+    keyword = held else continue
+    var entry = unicode.pad_end(keyword, keyword_width)
+    if source.token_of(keyword) is some(token) {
+      entry.add("  {unicode.pad_end(token, token_width)}")
     }
+
+    rows.push(["{slot}", "{entry}  {sum_for(keyword, source.hash)}"])
   }
 
   unicode.format_table(rows, [:right])
+}
+
+fn column_width(heading: Str, cells: [Text]) -> Int {
+  var width = heading.size
+  for cell in cells {
+    own_width = unicode.display_width(cell)
+    if own_width <= max_column_width { width = max(width, own_width) }
+  }
+
+  width
 }
 
 fn positions_section(held: [Keyword], chosen: [Position]) -> Text {

@@ -1,4 +1,5 @@
 import ./samples
+import ./tokens
 
 // This is made by hand, so that tuning the search doesn't change what's expected here.
 fn sample(chosen: List<Position>) -> Table {
@@ -57,6 +58,20 @@ test "a very long keyword doesn't widen the other keywords' lines" {
        2  if        2
        8  continue  8
     1000  {long}  1000
+
+    """
+}
+
+test "each token is beside its keyword, and a very long one doesn't widen the other lines" {
+  long = "T".repeat(100)
+  source = by_length(["if", "für", "continue"])
+      .with_tokens(tokens.parse_list("if 7\nfür T_LOOP\ncontinue {long}"))
+    else panic("each has a token")
+  expect sums(source) == """
+    Slot  Keyword   Token   Sum
+       2  if        7       2
+       4  für       T_LOOP  4
+       8  continue  {long}  8
 
     """
 }
