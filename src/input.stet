@@ -70,7 +70,7 @@ pub fn LargeFile.read(self, number: Size, edit piece: OwnedPiece) {
   spec first = number * @piece_size
   claim if succeeds {
     piece.end - piece.start == min(@piece_size, @size - @start + 1 - first)
-      and piece.start <= piece.end <= piece.text.size
+      and min(first, @overlap) == piece.start <= piece.end <= piece.text.size
       and piece.text.last() == '\n'
   }
 
@@ -83,7 +83,7 @@ pub fn LargeFile.read(self, number: Size, edit piece: OwnedPiece) {
 
   start = @start + number * @piece_size
   end = min(start + @piece_size, @size + 1)
-  from = max(start - 1, @start)
+  from = max(start - @overlap, @start)
   size = min(end + @overlap, @size) - from
   piece.text.grow_to(size + 1, 0)
   piece.text.truncate(size + 1)

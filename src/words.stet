@@ -97,8 +97,8 @@ pub spec fn Alphabet.word_at(self, text: [u8], at: Int) -> [u8] {
 }
 
 // A part of a text that can be classified by itself: the bytes from `start` to `end`. Around them
-// it has the byte before, if there is one, and the rest of their last word, or enough of that to be
-// longer than any keyword. The last piece of a text ends with an extra newline.
+// it has the rest of their first word and of their last, or enough of each to be longer than any
+// keyword. The last piece of a text ends with an extra newline.
 pub data Piece { text: [u8], start: Size, end: Size } where start <= end <= text.size
 
 // The piece's text is the whole text's from `offset` on, up to `overlap` bytes beyond its end.
@@ -115,6 +115,11 @@ pub spec fn Piece.has_enough(self, alphabet: Alphabet, longest: Int) -> Bool {
   }
 }
 
+// A word that the piece starts in has its own start in the text, or is too long to be a keyword.
+pub spec fn Piece.has_enough_before(self, alphabet: Alphabet, longest: Int) -> Bool {
+  @start > longest or not alphabet.is_in_word(@text, 0)
+}
+
 pub data OwnedPiece { text: List<u8> = [], start: Size = 0, end: Size = 0 }
 
 pub fn OwnedPiece.borrow(self) -> Piece { Piece { text: @text, start: @start, end: @end } }
@@ -124,11 +129,19 @@ pub type Cutter {
   alphabet: Alphabet,
   longest: Size,
 
-  // The last byte that was passed on, and then the bytes that haven't been.
+  // The last `passed` bytes that were passed on, and then the bytes that haven't been.
   held: List<u8> = ['\n'],
+  passed: Size = 1,
 }
   // It never holds back more of a text than the longest keyword.
-  claim 1 <= @held.size <= 1 + @longest
+  claim 1 <= @passed <= @held.size <= 1 + @longest
+
+  // What was passed on is a byte between words, or too much of a word for a keyword.
+  claim if @alphabet.is_in_word(@held, 0) {
+    @passed > @longest and every byte in @held { @alphabet.has(byte) }
+  } else {
+    @passed == 1
+  }
 
 pub spec fn Cutter.is_for(self, alphabet: Alphabet, longest_keyword: Size) -> Bool {
   @alphabet == alphabet and @longest == longest_keyword
@@ -143,23 +156,40 @@ pub fn Cutter.new(alphabet: Alphabet, longest_keyword: Size) -> Cutter {
 // Returns all that has arrived, apart from an unfinished word that may yet be a keyword.
 pub fn Cutter.feed(edit self, arrived: [u8]) -> OwnedPiece {
   // No byte is lost, or passed on twice.
-  claim result.text == old @held + arrived and 1 == result.start <= result.end <= result.text.size
-  claim @held == result.text[result.end - 1..]
+  claim result.text == old @held + arrived
+  claim old @passed == result.start <= result.end <= result.text.size
+  claim @passed <= result.end and @held == result.text[result.end - @passed..]
   claim result.borrow().has_enough(@alphabet, @longest)
+  claim result.borrow().has_enough_before(@alphabet, @longest)
   claim @is_for(old @alphabet, old @longest)
 
   text = concat([@held[..], arrived])
-  tail = text[1..].last_items(@longest + 1)
-  unfinished = tail.size - 1 - (tail.find_last_where(byte => not @alphabet.has(byte)) else -1)
-  end = if unfinished > @longest { text.size } else { text.size - unfinished }
-  @held = text[end - 1..]
-  OwnedPiece { text, start: 1, end }
+  tail = text.last_items(@longest + 1)
+  gap = tail.find_last_where(byte => not @alphabet.has(byte))
+  start = @passed
+  @held = tail[(gap else 0)..]
+  @passed = if gap is none { tail.size } else { 1 }
+  end = text.size - @held.size + @passed
+  OwnedPiece { text, start, end }
 }
 
 pub fn Cutter.finish(edit self) -> OwnedPiece {
-  claim result.text == old @held + ['\n'] and result.start == 1 and result.end == result.text.size
+  claim result.text == old @held + ['\n']
+  claim result.start == old @passed and result.end == result.text.size
   claim result.borrow().has_enough(@alphabet, @longest)
+  claim result.borrow().has_enough_before(@alphabet, @longest)
   claim @is_for(old @alphabet, old @longest)
 
   @feed("\n")
+}
+
+test "a piece starts with the byte before its first word, or with too much of that for a keyword" {
+  var cutter = Cutter.new(Alphabet.new([]), 2)
+  pieces = ["a i", "f xx", "i", "f", " if", ""].map(arrived => cutter.feed(arrived)).list()
+  shown = (pieces + [cutter.finish()]).map(piece => {
+    text = piece.text.utf8_lossy()
+    "{text[..piece.start]}[{text[piece.start..piece.end]}]{text[piece.end..]}"
+  })
+
+  expect shown == ["\n[a ]i", " [if ]xx", " [xxi]", "xxi[f]", "xif[ ]if", " []if", " [if\n]"]
 }
