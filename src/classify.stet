@@ -6,15 +6,29 @@ import ./lookup { Lookup, Match }
 import ./rows { Rows, row_size }
 import ./sieve { Sieve }
 import ./table { Table }
+import ./tokens { Token }
 import ./window { Flags, Places, Window }
 import ./words { Alphabet, Cutter, Piece }
 
 part proofs/classify
 
-pub type Classifier { reserved: ProofOnly<Table>, alphabet: Alphabet, sieve: Sieve, lookup: Lookup }
+pub type Classifier {
+  reserved: ProofOnly<Table>,
+  alphabet: Alphabet,
+  sieve: Sieve,
+  lookup: Lookup,
+  tokens: List<Token>?,  // by each keyword's number
+}
   claim @lookup.is_for(@reserved)
   claim @alphabet.is_for(@lookup.keywords())
   claim every keyword in @lookup.keywords() { @sieve.admits(keyword) }
+  claim are_tokens_of(@tokens, @reserved, @lookup.keywords())
+
+spec fn are_tokens_of(found: List<Token>?, reserved: Table, listed: [Keyword]) -> Bool {
+  by_number = found else return reserved.tokens is none
+  by_number.size == listed.size
+    and every number, keyword in listed { reserved.token_of(keyword) == by_number[number] }
+}
 
 pub fn Classifier.new(reserved: Table) -> Classifier {
   claim identical(result.reserved, reserved)
@@ -25,8 +39,16 @@ pub fn Classifier.new(reserved: Table) -> Classifier {
     reserved: proof_only(reserved),
     alphabet,
     sieve: Sieve.new(prepared.keywords()),
+    tokens: tokens_of(reserved, prepared.keywords()),
     lookup: prepared,
   }
+}
+
+fn tokens_of(reserved: Table, listed: [Keyword]) -> List<Token>? {
+  claim are_tokens_of(result, reserved, listed)
+
+  given = try reserved.tokens
+  listed.map(keyword => given[keyword])
 }
 
 pub fn Classifier.longest_keyword(self) -> Size { @lookup.longest }
@@ -133,7 +155,17 @@ fn Classifier.find_long(self, text: [u8], start: Size) -> Match {
   @lookup.find(word)
 }
 
-// What a byte of a text adds to the lines. So a word's line is its label, the word and a newline.
+// What follows a word in its line.
+spec fn Classifier.ending(self, word: [u8]) -> [u8] {
+  if @lookup.keywords().find_where(keyword => keyword.bytes == word) is some(number)
+      and @reserved.token_of(@lookup.keywords()[number]) is some(token) {
+    ['\t'] + token.bytes + ['\n']
+  } else {
+    ['\n']
+  }
+}
+
+// What a byte of a text adds to the lines. So a word's line is its label, the word and its ending.
 spec fn Classifier.line_part(self, text: [u8], at: Int) -> [u8] {
   if @alphabet.starts_word(text, at) {
     label = if @is_keyword(@alphabet.word_at(text, at)) { "keyword\t" } else { "other\t" }
@@ -141,7 +173,7 @@ spec fn Classifier.line_part(self, text: [u8], at: Int) -> [u8] {
   } else if @alphabet.is_in_word(text, at) {
     [text[at]]
   } else if @alphabet.is_in_word(text, at - 1) {
-    ['\n']
+    @ending(@alphabet.word_at(text, @alphabet.start_of(text, at)))
   } else {
     []
   }
@@ -159,7 +191,19 @@ pub proof fn a_word_makes_one_line(classifier: Classifier, text: [u8], at: Size)
 
   require classifier.alphabet.starts_word(text, at)
 
-  claim classifier.lines_for(text, at, at + word.size + 1) == label.bytes + word + ['\n']
+  claim classifier.lines_for(text, at, at + word.size + 1)
+    == label.bytes + word + classifier.ending(word)
+
+  // A keyword's line ends with the token that the table gives it, and no other line has one.
+  claim every keyword: Keyword {
+    if keyword.bytes == word and classifier.reserved.token_of(keyword) is some(token) {
+      classifier.ending(word) == ['\t'] + token.bytes + ['\n']
+    }
+  }
+
+  claim if classifier.reserved.tokens is none or not classifier.is_keyword(word) {
+    classifier.ending(word) == ['\n']
+  }
 
   prove every size in 1..word.size + 1 {
     classifier.lines_for(text, at, at + size) == label.bytes + word[..size]
@@ -169,6 +213,8 @@ pub proof fn a_word_makes_one_line(classifier: Classifier, text: [u8], at: Size)
 // Adds the piece's share of the lines. A line that the piece ends in is finished by the next.
 pub fn Classifier.label(self, piece: Piece, edit space: Workspace, edit output: Lines) {
   claim output.bytes() == old output.bytes() + @lines_for(piece.text, piece.start, piece.end)
+
+  if @tokens is some(by_number) { return @label_with_tokens(piece, by_number, edit output) }
 
   var at = piece.start
   while at < piece.end {
@@ -186,6 +232,42 @@ pub fn Classifier.label(self, piece: Piece, edit space: Workspace, edit output: 
       space.window.block_count * window.block_size,
     )
     at += min(piece.end - at, window.max_size)
+  }
+}
+
+// A token can be of any length, so these lines are made a word at a time, and not from patterns.
+fn Classifier.label_with_tokens(self, piece: Piece, by_number: [Token], edit output: Lines) {
+  proved require @tokens is some(own) and own == by_number
+  claim output.bytes() == old output.bytes() + @lines_for(piece.text, piece.start, piece.end)
+
+  text = piece.text
+  var at = piece.start, start = @alphabet.word_start(text, at)
+  while at < piece.end {
+    invariant piece.start <= at <= piece.end + 1
+    invariant at > piece.end or start == @alphabet.start_of(text, at)
+    invariant output.bytes()
+      == old output.bytes() + @lines_for(text, piece.start, min(at, piece.end))
+
+    var end = at
+    while end < text.size and @alphabet.has(text[end]) { end += 1 }
+    if start < end {
+      found = @lookup.find(text[start..end])
+      if start == at {
+        output.extend(if found.is_found { "keyword\t" } else { "other\t" })
+      }
+
+      output.extend(text[at..min(end, piece.end)])
+      if end >= piece.end { return }
+      if found.is_found {
+        output.extend("\t")
+        output.extend(by_number[found.number])
+      }
+
+      output.extend("\n")
+    }
+
+    at = end + 1
+    start = at
   }
 }
 
@@ -289,6 +371,7 @@ pub proof fn cutting_changes_nothing(
 
   require piece.is_cut_from(whole, offset, longest + 1)
   require piece.text.last() == '\n' or piece.has_enough(classifier.alphabet, longest)
+  require offset == 0 or piece.has_enough_before(classifier.alphabet, longest)
 
   claim classifier.lines_for(piece.text, piece.start, piece.end)
     == classifier.lines_for(whole, from, to)

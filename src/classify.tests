@@ -3,6 +3,7 @@ import ./hash { Hash, Position }
 import ./keywords { Keyword }
 import ./samples
 import ./search
+import ./tokens
 
 type ArrivalSize = Int where 1 <= it <= 200
 
@@ -21,10 +22,11 @@ fn plain_split(list: [Keyword], text: [u8]) -> List<List<u8>> {
   found.filter(word => not word.is_empty())
 }
 
-fn plain_lines(list: [Keyword], text: [u8]) -> List<u8> {
-  listed = Set.of(list.map(keyword => copy keyword.bytes))
+fn plain_lines(list: [Keyword], text: [u8], given: tokens.Tokens? = none) -> List<u8> {
+  listed = Map.of(list, keyword => (copy keyword.bytes, keyword))
   plain_split(list, text).flat_map(word => {
-    concat([if listed.has(word) { "keyword\t" } else { "other\t" }, word, "\n"])
+    keyword = listed.get(word) else return concat(["other\t", word, "\n"])
+    concat(["keyword\t", word, if given is some(all) { "\t{all[keyword]}\n" } else { "\n" }])
   })
 }
 
@@ -41,6 +43,7 @@ fn classify_all(reserved: Table, text: [u8], arrival_size: Size) -> (List<u8>, C
   (output.bytes(), counts)
 }
 
+// Tries the table as it is, and with tokens.
 fn expect_plain_answers(reserved: Table, text: [u8], arrival_size: Size) {
   (output, counts) = classify_all(reserved, text, arrival_size)
   list = reserved.keywords()
@@ -48,6 +51,10 @@ fn expect_plain_answers(reserved: Table, text: [u8], arrival_size: Size) {
   expect output == plain_lines(list, text)
   expect counts.words == split.size
   expect counts.by_number == list.map(keyword => split.count(word => word == keyword.bytes)) + [0]
+
+  tokened = samples.with_tokens(reserved)
+  expect classify_all(tokened, text, arrival_size)
+    == (plain_lines(list, text, tokened.tokens), counts)
 }
 
 fn table_for(list: [Keyword]) -> Table { search.build(Set.of(list).keys(), 2_000_000) }
@@ -124,13 +131,14 @@ test "every pattern of words and keywords makes the right lines" {
 test "a text may be cut into two pieces anywhere" {
   text = "a b if, x iff(do) if\n"
   list: List<Keyword> = ["b", "do", "if"]
-  classifier = Classifier.new(table_for(list))
+  reserved = each(table_for(list), samples.with_tokens(table_for(list)))
+  classifier = Classifier.new(reserved)
   var space = Workspace.new()
   for cut in 0..=text.size {
     var output = Lines.new()
     classifier.label(Piece { text, start: 0, end: cut }, edit space, edit output)
     classifier.label(Piece { text, start: cut, end: text.size }, edit space, edit output)
-    expect output.bytes() == plain_lines(list, text)
+    expect output.bytes() == plain_lines(list, text, reserved.tokens)
   }
 }
 

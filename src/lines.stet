@@ -117,6 +117,14 @@ pub fn Lines.bytes(self) -> [u8] { @buffer[..@size] }
 
 pub fn Lines.clear(edit self) { @size = 0 }
 
+pub inline fn Lines.extend(edit self, part: [u8]) {
+  claim @bytes() == old @bytes() + part
+
+  @buffer.grow_to(@size + part.size, 0)
+  @buffer[@size..@size + part.size].copy_from(part)
+  @size += part.size
+}
+
 const max_block_output = block_size / stride * max_pattern_size + tail_size
 
 // What a window's byte adds to the lines.

@@ -168,6 +168,31 @@ test "build --tokens saves each keyword's token" with scenarios {
   })
 }
 
+test "classify ends each keyword's line with its token, and --count is as without them"
+    with scenarios {
+  text = "if (iff) for T_IF; else while If return 0\nfor"
+  lines = """
+    keyword\tif\tT_IF
+    other\tiff
+    keyword\tfor\tT_LOOP
+    other\tT_IF
+    keyword\telse\t2147483647
+    keyword\twhile\tT_LOOP
+    other\tIf
+    keyword\treturn\t0
+    other\t0
+    keyword\tfor\tT_LOOP
+
+    """
+  counts = "2\tfor\n1\telse\n1\tif\n1\treturn\n1\twhile\n6 keywords and 4 other words\n"
+  with_tool(() => {
+    write_file("list", token_list)
+    expect run_command("build list -o table --tokens").exit_code == 0
+    expect run_command("classify table", input: text) == CommandResult { stdout: lines }
+    expect run_command("classify table --count", input: text) == CommandResult { stdout: counts }
+  })
+}
+
 test "tokens change nothing else about a build, and nor does the order of their lines" (
   first: Spelling,
   rest: Spellings,

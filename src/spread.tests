@@ -1,6 +1,7 @@
 import sim
 import system { FakeDisk, FakeStdin, FakeStdout }
 import ./keywords { Keyword }
+import ./samples
 import ./search
 
 type PieceSize = Int where 1 <= it <= 12
@@ -66,6 +67,16 @@ test "the cores print a large file's lines in order, and count each word once" (
     expect counts.report(classifier).lines().map(line => copy line).sorted()
       == (rows + [totals.trim()]).sorted()
   })
+}
+
+test "a keyword gets its token wherever a file is cut, and a word that ends like it gets none" {
+  classifier = Classifier.new(samples.with_tokens(search.build(["if", "else"], 0)))
+  gap = " ".repeat(each(0..7))
+  Fs.files["text"] = (each("", "\u{FEFF}") + gap + "else xelse if xxxxxxif;".repeat(4) + "if").bytes
+  lines = "keyword\telse\t0\nother\txelse\nkeyword\tif\tT_1\nother\txxxxxxif\n".repeat(4)
+  text = input.open("text", classifier, each(1, 6, 7))
+  expect text is :large_file(_)
+  expect lines_of(classifier, text) == "{lines}keyword\tif\tT_1\n".bytes
 }
 
 fn arrive_slowly() {

@@ -96,6 +96,22 @@ pub spec fn Alphabet.word_at(self, text: [u8], at: Int) -> [u8] {
   rest[..rest.find_where(byte => not @has(byte)) else rest.size]
 }
 
+// Where the word starts that goes on up to this index, or the index itself if none does.
+pub fn Alphabet.word_start(self, text: [u8], at: Size) -> Size {
+  require at <= text.size
+  claim result == @start_of(text, at)
+
+  (text[..at].find_last_where(byte => not @has(byte)) else -1) + 1
+}
+
+pub spec fn Alphabet.start_of(self, text: [u8], at: Int) -> Int {
+  decreases at
+  claim min(at, 0) <= result <= at and not @is_in_word(text, result - 1)
+  claim every i in result..at { @is_in_word(text, i) }
+
+  if @is_in_word(text, at - 1) { @start_of(text, at - 1) } else { at }
+}
+
 // A part of a text that can be classified by itself: the bytes from `start` to `end`. Around them
 // it has the rest of their first word and of their last, or enough of each to be longer than any
 // keyword. The last piece of a text ends with an extra newline.

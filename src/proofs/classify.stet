@@ -76,6 +76,7 @@ proof fn agrees_up_to(end: Int, classifier: Classifier, piece: Piece, whole: [u8
   require piece.start <= end <= piece.end
   require piece.is_cut_from(whole, offset, longest + 1)
     and piece.has_enough(classifier.alphabet, longest)
+  require offset == 0 or piece.has_enough_before(classifier.alphabet, longest)
 
   claim classifier.lines_for(piece.text, piece.start, end)
     == classifier.lines_for(whole, from, offset + end)
