@@ -53,6 +53,15 @@ fn tokens_of(reserved: Table, listed: [Keyword]) -> List<Token>? {
 
 pub fn Classifier.longest_keyword(self) -> Size { @lookup.longest }
 
+// A piece's lines are held until their turn to be printed, and any of its words may add the longest
+// token to them. So if that's very long, pieces have to be small.
+const max_token_bytes_in_piece = 1 << 26
+
+pub fn Classifier.max_piece_size(self) -> Size {
+  longest_token = (@tokens?.map(token => token.size).max()) else return max_token_bytes_in_piece
+  1 + 2 * max_token_bytes_in_piece / (1 + longest_token)
+}
+
 pub fn Classifier.cutter(self) -> Cutter {
   claim result.is_for(@alphabet, @longest_keyword())
 

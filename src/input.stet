@@ -23,8 +23,9 @@ pub fn open(path: Path?, classifier: Classifier, piece_size: PieceSize) -> Input
   opened = if path is some(named) { some(io.open(named)) } else { io.open_stdin() }
   file = take opened else return :stream(Stream.new(io.stdin(), classifier))
   stat = file.stat()
-  if stat.kind is :file and stat.size > few_pieces * piece_size {
-    :large_file(LargeFile.new(file, stat.size, classifier, piece_size))
+  own_size = min(piece_size, classifier.max_piece_size())
+  if stat.kind is :file and stat.size > few_pieces * own_size {
+    :large_file(LargeFile.new(file, stat.size, classifier, own_size))
   } else {
     :stream(Stream.new(file.into_reader(), classifier))
   }
@@ -93,7 +94,7 @@ pub fn LargeFile.read(self, number: Size, edit piece: OwnedPiece) {
 }
 
 // A text that's read in order.
-pub type Stream { reader: io.Reader, cutter: Cutter, has_ended: Bool = false }
+pub type Stream { reader: io.Reader, cutter: Cutter, max_piece_size: Size, has_ended: Bool = false }
 
 fn Stream.new(take reader: io.Reader, classifier: Classifier) -> Stream {
   mark = byte_order_mark
@@ -102,7 +103,7 @@ fn Stream.new(take reader: io.Reader, classifier: Classifier) -> Stream {
     if reader.buffered().starts_with(mark) { reader.skip(mark.size) }
   }
 
-  Stream { reader, cutter: classifier.cutter() }
+  Stream { reader, cutter: classifier.cutter(), max_piece_size: classifier.max_piece_size() }
 }
 
 // Waits for more of the text, and returns none after its end.
@@ -113,7 +114,8 @@ pub fn Stream.next(edit self) -> OwnedPiece? {
     return @cutter.finish()
   }
 
-  piece = @cutter.feed(@reader.buffered())
-  @reader.skip(@reader.buffered().size)
+  size = min(@reader.buffered().size, @max_piece_size)
+  piece = @cutter.feed(@reader.buffered()[..size])
+  @reader.skip(size)
   piece
 }

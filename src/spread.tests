@@ -3,6 +3,7 @@ import system { FakeDisk, FakeStdin, FakeStdout }
 import ./keywords { Keyword }
 import ./samples
 import ./search
+import ./tokens
 
 type PieceSize = Int where 1 <= it <= 12
 type Word = keyword | other | long_keyword | longer
@@ -77,6 +78,18 @@ test "a keyword gets its token wherever a file is cut, and a word that ends like
   text = input.open("text", classifier, each(1, 6, 7))
   expect text is :large_file(_)
   expect lines_of(classifier, text) == "{lines}keyword\tif\tT_1\n".bytes
+}
+
+test "a very long token makes the pieces small, so that their lines fit in memory" {
+  long = "T".repeat(1 << 20)
+  reserved = search.build(["a"], 0).with_tokens(tokens.parse_list("a {long}"))
+  classifier = Classifier.new(reserved else panic("it has a token"))
+  Fs.files["text"] = "a ".repeat(1000).bytes
+  expect input.open("text", classifier, 1 << 16) is :large_file(file) and file.piece_size == 128
+
+  Stdin.after(1s, "bb ".repeat(1000) + "a")
+  expect lines_of(classifier, input.open(none, classifier, 1 << 16))
+    == ("other\tbb\n".repeat(1000) + "keyword\ta\t{long}\n").bytes
 }
 
 fn arrive_slowly() {

@@ -31,6 +31,13 @@ awk '$1 == "keyword" { n[$2]++ } END { for (word in n) print n[word] "\t" word }
 
 cat text | "$PROGRAM" classify table --count | sed '$d' | sort | cmp - counts
 
+# With tokens, each keyword's line ends with its own.
+awk '{ print $0, "T_" toupper($0) }' list > with_tokens
+"$PROGRAM" build with_tokens -o token_table --tokens | cmp - summary
+awk '{ print $0 ($1 == "keyword" ? "\tT_" toupper($2) : "") }' expected > expected_tokens
+"$PROGRAM" classify token_table text | cmp - expected_tokens
+cat text | "$PROGRAM" classify token_table | cmp - expected_tokens
+
 # Every core stops if the output can't be written.
 code=0
 "$PROGRAM" classify table text > /dev/full 2> err || code=$?
