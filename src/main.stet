@@ -2,6 +2,7 @@
 
 import cli
 import io
+import ./c_source
 import ./classify { Classifier }
 import ./explain
 import ./input
@@ -12,11 +13,10 @@ import ./table { Table }
 import ./table_file
 import ./tokens { Tokens }
 
-// A file is only saved where the command line says, and if that isn't the list. It's the table that
-// the search returned for the list that was read, with the list's tokens, and nothing else is ever
-// written.
+// A file is only saved where the command line says, and if that isn't the command's own input.
+// Nothing is ever written but the table for the list that was read, or the lookup for the table.
 claim before io.save(path, file, _) {
-  any cli.read<Command>(_, _, _, _, _) returned :build(list_file, options) {
+  (any cli.read<Command>(_, _, _, _, _) returned :build(list_file, options) {
     path == options.out.path()
       and io.is_same_file(list_file.path(), path) returned false
       and (any read_whole(from) returned source {
@@ -27,7 +27,14 @@ claim before io.save(path, file, _) {
             is_table_for(file, source, options.effort)
           }
       })
-  }
+  })
+    or (any cli.read<Command>(_, _, _, _, _) returned :emit(saved_file, options) {
+      path == options.out.path()
+        and io.is_same_file(saved_file.path(), path) returned false
+        and (any read_whole(from) returned source {
+          from.path() == saved_file.path() and is_lookup_for(file, source, options.name)
+        })
+    })
 }
 
 claim never uses files except [files.read, io.save]
@@ -53,11 +60,21 @@ spec fn is_table_with_tokens_for(file: [u8], source: [u8], effort: Size) -> Bool
   }
 }
 
+spec fn is_lookup_for(file: [u8], source: [u8], name: c_source.Name) -> Bool {
+  any table_file.decode(decoded) returned saved {
+    decoded == source
+      and (any c_source.lookup_for(emitted, called) returned code {
+        identical(emitted, saved) and called == name and file == code.bytes
+      })
+  }
+}
+
 // Builds a small collision-free table from a list of keywords.
 type Command =
   | build(list: cli.File, Build)  // search for a table, given one keyword on each line
   | explain(table: cli.File)  // show why each position was chosen, and each keyword's sum
   | classify(table: cli.File, Classify)  // say which words of a text are keywords
+  | emit(table: cli.File, Emit)  // write the table's lookup as a source file in C
 
 data Build {
   out: cli.File,                 // where to write the table
@@ -70,9 +87,15 @@ data Classify {
   count: Bool,            // print how often each keyword occurs, in place of a line for each word
 }
 
+data Emit {
+  out: cli.File,                           // where to write the source file
+  name: c_source.Name = "keyword_lookup",  // what to call the lookup
+}
+
 Command is cli.Cli
 Build is cli.Cli { out as "-o --out TABLE", effort as "--effort STEPS" }
 Classify is cli.Cli { text as "TEXT", count as "-c --count" }
+Emit is cli.Cli { out as "-o --out FILE", name as "--name NAME" }
 
 table Exit      | code: u8 {
   out_of_effort | 1
@@ -149,12 +172,32 @@ fn build(list_file: cli.File, options: Build) {
     built = built.with_tokens(by_keyword) else panic("the table has just the list's keywords")
   }
 
-  io.save(options.out.path(), table_file.encode(built)) catch e {
-    fail Failure { exit: :write_failed, message: e.unquoted() }
-  }
+  save(options.out.path(), table_file.encode(built))
 
   summary = explain.summary(built)
   if is_to_stdout { io.print_error(summary.trim_end()) } else { print(summary) }
+}
+
+fn emit(saved_file: cli.File, options: Emit) {
+  claim if succeeds { io.save returned _ }
+  claim never uses Stdout
+  claim never uses Console
+
+  saved = read_table(saved_file)
+  if is_same_file(saved_file.path(), options.out.path()) {
+    fail Failure { exit: :bad_input, message: "--out is the table" }
+  }
+
+  code = c_source.lookup_for(saved, options.name) catch _ {
+    message = "{options.name} is one of the table's tokens, so choose another --name"
+    fail Failure { exit: :bad_input, message }
+  }
+
+  save(options.out.path(), code)
+}
+
+fn save(path: Path, contents: [u8]) {
+  io.save(path, contents) catch e { fail Failure { exit: :write_failed, message: e.unquoted() } }
 }
 
 fn is_same_file(first: Path, second: Path) -> Bool {
@@ -201,5 +244,6 @@ fn run(command: Command) {
       print("{explain.summary(saved)}\n{explain.sums(saved)}")
     }
     :classify(file, options) => classify_text(Classifier.new(read_table(file)), options)
+    :emit(file, options) => emit(file, options)
   }
 }

@@ -47,5 +47,19 @@ expect_exit 0 "$PROGRAM" build words -o /dev/stdout
 cmp table out
 expect_text err '4 keywords in'
 
+# A lookup can go to standard output too, but never to its own table, by any name.
+expect_exit 0 "$PROGRAM" emit table -o lookup.c
+"$PROGRAM" emit table -o /dev/stdout | cmp - lookup.c
+expect_exit 3 "$PROGRAM" emit table -o /dev/full
+
+ln -s table soft
+ln table hard
+expect_exit 2 "$PROGRAM" emit table -o soft
+expect_exit 2 "$PROGRAM" emit table -o hard
+expect_exit 2 "$PROGRAM" emit /dev/stdin -o table < table
+expect_exit 2 sh -c '"$PROGRAM" emit table -o /dev/stdout >> table'
+expect_text err 'is the table'
+cmp table again
+
 expect_exit 0 "$PROGRAM" --help
 expect_text out usage
