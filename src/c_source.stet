@@ -24,11 +24,11 @@ pub data NameIsToken {}
 const items_per_line = 12
 
 pub fn lookup_for(source: Table, name: Name) -> Text fails NameIsToken {
-  claim fails == any keyword in source.keywords() { source.token_of(keyword) == name }
+  claim fails == (source.tokens is some(given) and any _, token in given { token == name })
+
+  if source.tokens is some(given) and given.any((_, token) => token == name) { fail NameIsToken {} }
 
   laid_out = Packed.of(source)
-  if laid_out.tokens.has(name) { fail NameIsToken {} }
-
   own = unused_prefix(laid_out.tokens + [Text(name)])
   signature = "int {name}(const char *{own}word, {own}size_t {own}length)"
   about = if source.tokens is none {

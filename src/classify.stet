@@ -258,15 +258,26 @@ fn Classifier.label_with_tokens(self, piece: Piece, by_number: [Token], edit out
       == old output.bytes() + @lines_for(text, piece.start, min(at, piece.end))
 
     var end = at
-    while end < text.size and @alphabet.has(text[end]) { end += 1 }
+    while end < text.size and @alphabet.has(text[end]) {
+      invariant at <= end <= text.size and every i in start..end { @alphabet.is_in_word(text, i) }
+
+      end += 1
+    }
+
     if start < end {
       found = @lookup.find(text[start..end])
+      prove @alphabet.word_at(text, start) == text[start..end]
+      prove found.is_found == @is_keyword(text[start..end])
+      proof lines_in_word(self, text, piece.start, start, at, min(end, piece.end))
       if start == at {
         output.extend(if found.is_found { "keyword\t" } else { "other\t" })
       }
 
       output.extend(text[at..min(end, piece.end)])
       if end >= piece.end { return }
+      prove @alphabet.start_of(text, end) == start
+      prove @ending(text[start..end])
+        == if found.is_found { ['\t'] + by_number[found.number].bytes + ['\n'] } else { ['\n'] }
       if found.is_found {
         output.extend("\t")
         output.extend(by_number[found.number])

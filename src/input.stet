@@ -37,7 +37,7 @@ pub type LargeFile {
   start: Size,  // after any byte-order mark
   size: Size,   // when it was opened
   pub readonly piece_size: PieceSize,
-  overlap: Size,
+  overlap: Size where it > 0,
 }
 
 fn LargeFile.new(

@@ -72,15 +72,25 @@ pub fn Table.from_slots(take hash: Hash, take slots: List<Keyword?>) -> Table? {
 pub fn Table.with_tokens(take self, given: Tokens) -> Table? {
   claim (result is not none) == are_tokens_for(given, old @slots)
   claim if result is some(made) {
-    made.hash == old @hash and made.slots == old @slots and made.tokens == given
+    made.hash == old @hash
+      and made.slots == old @slots
+      and made.tokens is some(own)
+      and own == given
   }
 
   if given.any((keyword, _) => @find(keyword) is none) { return none }
   var in_order = Tokens()
-  for held in @slots {
+  for slot, held in @slots {
+    invariant every keyword, token in in_order { given.get(keyword) == token }
+    invariant every done in @slots[..slot] {
+      if done is some(keyword) { in_order.has(keyword) }
+    }
+
     keyword = held else continue
     in_order[keyword] = try given.get(keyword)
   }
+
+  prove every keyword, token in given { in_order.get(keyword) == token }
 
   Table { ..self, tokens: in_order }
 }

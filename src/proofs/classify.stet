@@ -52,6 +52,7 @@ proof fn parts_are_lines(
   is_keyword: Flags,
   count: Int,
 ) {
+  require classifier.reserved.tokens is none
   require piece.start <= at < piece.end and 0 <= count <= loaded.block_count * window.block_size
   require loaded.holds(classifier.alphabet, piece.text, at, window.size_at(piece, at))
   require classifier.has_flagged(piece, at, is_keyword)
@@ -67,6 +68,31 @@ proof fn parts_are_lines(
     } else {
       []
     }
+}
+
+// From `at` to `end`, a word's bytes add themselves to the lines, and its first adds its label too.
+proof fn lines_in_word(
+  classifier: Classifier,
+  text: [u8],
+  from: Int,
+  start: Int,
+  at: Int,
+  end: Int,
+) {
+  spec word = classifier.alphabet.word_at(text, start)
+  spec label = if classifier.is_keyword(word) { "keyword\t" } else { "other\t" }
+
+  require from <= at and 0 <= start <= at <= end <= text.size
+  require classifier.alphabet.starts_word(text, start)
+  require every i in start..end { classifier.alphabet.is_in_word(text, i) }
+  decreases end - at
+
+  claim classifier.lines_for(text, from, end)
+    == classifier.lines_for(text, from, at)
+      + (if start == at < end { label.bytes } else { [] })
+      + text[at..end]
+
+  if end > at { lines_in_word(classifier, text, from, start, at, end - 1) }
 }
 
 proof fn agrees_up_to(end: Int, classifier: Classifier, piece: Piece, whole: [u8], offset: Size) {
@@ -90,6 +116,7 @@ proof fn agrees_up_to(end: Int, classifier: Classifier, piece: Piece, whole: [u8
   if end == piece.start { return }
   agrees_up_to(end - 1, classifier, piece, whole, offset)
   has_the_same_word(classifier.alphabet, longest, piece, whole, offset, end - 1)
+  ends_the_same_word(classifier.alphabet, longest, piece, whole, offset, end - 1)
   prove classifier.line_part(piece.text, end - 1) == classifier.line_part(whole, offset + end - 1)
   prove every number: Int {
     classifier.starts_number(piece.text, end - 1, number)
@@ -117,4 +144,36 @@ proof fn has_the_same_word(
 
   size = min(own.size, real.size)
   if size > longest or not alphabet.starts_word(piece.text, at) { return }
+}
+
+proof fn ends_the_same_word(
+  alphabet: Alphabet,
+  longest: Size,
+  piece: Piece,
+  whole: [u8],
+  offset: Size,
+  at: Int,
+) {
+  spec own_start = alphabet.start_of(piece.text, at)
+  spec real_start = alphabet.start_of(whole, offset + at)
+  spec own = alphabet.word_at(piece.text, own_start)
+  spec real = alphabet.word_at(whole, real_start)
+
+  require piece.start <= at < piece.end and piece.is_cut_from(whole, offset, longest + 1)
+  require offset == 0 or piece.has_enough_before(alphabet, longest)
+
+  claim if not alphabet.is_in_word(piece.text, at) {
+    own == real or min(own.size, real.size) > longest
+  }
+
+  if alphabet.is_in_word(piece.text, at) { return }
+  prove every i in 0..=at {
+    alphabet.is_in_word(piece.text, i) == alphabet.is_in_word(whole, offset + i)
+  }
+
+  prove own.size == at - own_start
+  prove real.size == offset + at - real_start
+  prove real_start <= offset + own_start
+  if own_start == 0 and offset > 0 and at > longest { return }
+  prove real_start == offset + own_start
 }
