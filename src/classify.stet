@@ -62,6 +62,13 @@ pub fn Classifier.max_piece_size(self) -> Size {
   1 + 2 * max_token_bytes_in_piece / (1 + longest_token)
 }
 
+// How much of a text a piece needs before its start. A line's token depends on its whole word.
+pub fn Classifier.look_behind(self) -> Size {
+  claim result > 0 and (@reserved.tokens is none or result > @longest_keyword())
+
+  if @tokens is none { 1 } else { @lookup.longest + 1 }
+}
+
 pub fn Classifier.cutter(self) -> Cutter {
   claim result.is_for(@alphabet, @longest_keyword())
 
@@ -378,6 +385,10 @@ simd fn Classifier.count_keywords(
   }
 }
 
+spec fn Classifier.has_enough_before(self, piece: Piece) -> Bool {
+  @reserved.tokens is none or piece.has_enough_before(@alphabet, @longest_keyword())
+}
+
 // Wherever a text is cut, a piece has the lines and the counts of that part of the whole text.
 pub proof fn cutting_changes_nothing(
   classifier: Classifier,
@@ -391,7 +402,7 @@ pub proof fn cutting_changes_nothing(
 
   require piece.is_cut_from(whole, offset, longest + 1)
   require piece.text.last() == '\n' or piece.has_enough(classifier.alphabet, longest)
-  require offset == 0 or piece.has_enough_before(classifier.alphabet, longest)
+  require offset == 0 or classifier.has_enough_before(piece)
 
   claim classifier.lines_for(piece.text, piece.start, piece.end)
     == classifier.lines_for(whole, from, to)

@@ -17,6 +17,7 @@ pub type Input = large_file(LargeFile) | stream(Stream)
 pub fn open(path: Path?, classifier: Classifier, piece_size: PieceSize) -> Input {
   claim if succeeds and result is :large_file(large) {
     large.overlap == classifier.longest_keyword() + 1
+      and large.look_behind == classifier.look_behind()
       and any io.File.stat(_) returned found { large.size == found.size }
   }
 
@@ -37,7 +38,8 @@ pub type LargeFile {
   start: Size,  // after any byte-order mark
   size: Size,   // when it was opened
   pub readonly piece_size: PieceSize,
-  overlap: Size where it > 0,
+  overlap: Size,
+  look_behind: Size where it > 0,
 }
 
 fn LargeFile.new(
@@ -47,13 +49,16 @@ fn LargeFile.new(
   piece_size: PieceSize,
 ) -> LargeFile {
   claim if succeeds {
-    result.size == size and result.overlap == classifier.longest_keyword() + 1
+    result.size == size
+      and result.overlap == classifier.longest_keyword() + 1
+      and result.look_behind == classifier.look_behind()
   }
 
   has_mark = file.read_exact(0, byte_order_mark.size) == byte_order_mark.bytes
   start = if has_mark { byte_order_mark.size } else { 0 }
   overlap = classifier.longest_keyword() + 1
-  LargeFile { file, start, size, piece_size: max(piece_size, overlap), overlap }
+  look_behind = classifier.look_behind()
+  LargeFile { file, start, size, piece_size: max(piece_size, overlap), overlap, look_behind }
 }
 
 pub fn LargeFile.piece_count(self) -> Size {
@@ -71,7 +76,7 @@ pub fn LargeFile.read(self, number: Size, edit piece: OwnedPiece) {
   spec first = number * @piece_size
   claim if succeeds {
     piece.end - piece.start == min(@piece_size, @size - @start + 1 - first)
-      and min(first, @overlap) == piece.start <= piece.end <= piece.text.size
+      and min(first, @look_behind) == piece.start <= piece.end <= piece.text.size
       and piece.text.last() == '\n'
   }
 
@@ -84,7 +89,7 @@ pub fn LargeFile.read(self, number: Size, edit piece: OwnedPiece) {
 
   start = @start + number * @piece_size
   end = min(start + @piece_size, @size + 1)
-  from = max(start - @overlap, @start)
+  from = max(start - @look_behind, @start)
   size = min(end + @overlap, @size) - from
   piece.text.grow_to(size + 1, 0)
   piece.text.truncate(size + 1)

@@ -102,7 +102,7 @@ proof fn agrees_up_to(end: Int, classifier: Classifier, piece: Piece, whole: [u8
   require piece.start <= end <= piece.end
   require piece.is_cut_from(whole, offset, longest + 1)
     and piece.has_enough(classifier.alphabet, longest)
-  require offset == 0 or piece.has_enough_before(classifier.alphabet, longest)
+  require offset == 0 or classifier.has_enough_before(piece)
 
   claim classifier.lines_for(piece.text, piece.start, end)
     == classifier.lines_for(whole, from, offset + end)
@@ -116,7 +116,10 @@ proof fn agrees_up_to(end: Int, classifier: Classifier, piece: Piece, whole: [u8
   if end == piece.start { return }
   agrees_up_to(end - 1, classifier, piece, whole, offset)
   has_the_same_word(classifier.alphabet, longest, piece, whole, offset, end - 1)
-  ends_the_same_word(classifier.alphabet, longest, piece, whole, offset, end - 1)
+  if classifier.reserved.tokens is not none {
+    ends_the_same_word(classifier.alphabet, longest, piece, whole, offset, end - 1)
+  }
+
   prove classifier.line_part(piece.text, end - 1) == classifier.line_part(whole, offset + end - 1)
   prove every number: Int {
     classifier.starts_number(piece.text, end - 1, number)
