@@ -107,3 +107,13 @@ cc $strict_c both.c -o together
 sed 's/ifdef __SIZE_TYPE__/if 0/' both.c > with_header.c
 cc $strict_c with_header.c -o with_header
 ./with_header
+
+echo "checking README.md's tokenizer"
+block() { sed -n "/^\`\`\`$1\$/,/^\`\`\`\$/p" "$here/../README.md" | sed '1d; $d'; }
+block text > words.txt
+block c > tokenizer.c
+block output > expected
+ln -s "$PROGRAM" kwtable
+block sh | sh -e > printed
+grep -q 'while 3' expected
+tail -n "$(wc -l < expected)" printed | diff expected -
