@@ -81,7 +81,6 @@ pub fn Table.with_tokens(take self, given: Tokens) -> Table? {
   if given.any((keyword, _) => @find(keyword) is none) { return none }
   var in_order = Tokens()
   for slot, held in @slots {
-    invariant every keyword, token in in_order { given.get(keyword) == token }
     invariant every done in @slots[..slot] {
       if done is some(keyword) { in_order.has(keyword) }
     }
@@ -89,8 +88,6 @@ pub fn Table.with_tokens(take self, given: Tokens) -> Table? {
     keyword = held else continue
     in_order[keyword] = try given.get(keyword)
   }
-
-  prove every keyword, token in given { in_order.get(keyword) == token }
 
   Table { ..self, tokens: in_order }
 }

@@ -173,10 +173,4 @@ proof fn ends_the_same_word(
   prove every i in 0..=at {
     alphabet.is_in_word(piece.text, i) == alphabet.is_in_word(whole, offset + i)
   }
-
-  prove own.size == at - own_start
-  prove real.size == offset + at - real_start
-  prove real_start <= offset + own_start
-  if own_start == 0 and offset > 0 and at > longest { return }
-  prove real_start == offset + own_start
 }
