@@ -1,8 +1,7 @@
 # Notes
 
 ## Open questions about the spec
-- **A NAME that can't work.** `int` and `main` have the form of a token name, but C can't call a lookup that, and nor can a lookup share its name with one of its tokens. Here `emit` counts those as bad NAMEs. The alternative is to write a file that doesn't compile.
-- **A token that C reserves.** `if` is a good token for `build` and `classify`, but no C program can define a constant of that name. Here `emit` writes it as it stands, and the compiler refuses the file. The alternative is for `emit` to refuse the table.
+- **Keywords that differ only in case, and have different tokens.** With `--tokens --case-variants`, the lines `null T_NULL` and `NULL T_MACRO` give `null`, `NULL` and `Null` two tokens each. Here the list is refused, as it is for any keyword with two tokens, so rule 8 holds. The alternative is for each listed keyword to keep its own token, but then some rule has to choose one for `Null`, or leave it out.
 
 ## Rules that must always hold
 1. Every keyword has a slot of its own, which is its length plus the numbers of its characters at the chosen positions.
@@ -14,12 +13,15 @@
 7. For every word, the emitted lookup accepts just what the table accepts, and reads nothing outside the word.
 8. A keyword always gets the token that the list gave it, in `classify` and in the emitted code, whatever else is in the list.
 9. `emit` never harms the table, and never leaves half a file.
+10. With `--case-variants`, a table's keywords are just the listed ones and three spellings of each: its ASCII letters all small, all capitals, or the first a capital and the rest small. With `--tokens`, each spelling has the token of the keyword that it came from.
 
 ## Other rules
 - A list is UTF-8. Blank lines, the space around a keyword and repeats are ignored, and there are no comments, since `#define` can be a keyword.
 - A space in a list is any of Unicode's white space, a zero-width space, a word joiner or a byte-order mark. So lists that start with a mark can be joined.
 - A list is refused if it has no keywords, or one with a space or a control character inside it.
 - With `--tokens`, the first line that's at fault is the one that's named. For a keyword with two tokens, that's the first line that disagrees, along with the keyword's first line.
+- With `--case-variants`, a line gives its token to all of its keyword's spellings. If it disagrees with an earlier line, the message names its keyword as it's written if an earlier line gave that spelling, and otherwise in small letters.
+- `--case-variants` gives the same table and output as a list with every spelling written out.
 - The same keywords, tokens and effort always give the same table, whatever the order of the lines or the number of cores.
 - Tokens don't affect the positions, numbers or slots, or what `build` prints.
 - The same table and NAME always give the same emitted file.
