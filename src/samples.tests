@@ -20,6 +20,20 @@ pub fn spell(spelling: Spelling) -> Keyword { spelling.map(letter => letter.name
 
 pub fn list_of(spellings: Spellings) -> List<Keyword> { Set.of(spellings.map(spell)).keys() }
 
+// Short words in both cases, so that generated lists have keywords that share their case variants.
+pub table Mixed | written: Str {
+  small_a       | "a"
+  capital_a     | "A"
+  small_z       | "z"
+  capital_z     | "Z"
+  dot           | "."
+  accented      | "é"
+}
+
+pub type MixedCase = List<Mixed> where 1 <= it.size <= 4
+
+pub fn spell_mixed(word: MixedCase) -> Keyword { word.map(part => part.written).join("") }
+
 // Every word of this length that's made of 0 and 1, which is as many anagrams as a list can have.
 pub fn binary(length: Size) -> List<Keyword> {
   List.filled_by(1 << length, n => Keyword(n.to_radix(2, length)))

@@ -3,6 +3,7 @@
 import system
 import unicode
 import ./keywords { Keyword }
+import ./variants
 
 // A token is kept as it was written, since a number can only be written in one way.
 pub type Token = Text where is_name(it) or is_number(it)
@@ -46,8 +47,9 @@ pub ListError is Shown {
   }
 }
 
-// Blank lines and repeats are skipped.
-pub fn parse_list(source: [u8]) -> Tokens {
+// Blank lines and repeats are skipped. With case variants, a line gives its token to each of its
+// keyword's spellings, so keywords that differ only in case have to agree.
+pub fn parse_list(source: [u8], case_variants: Bool = false) -> Tokens {
   spec lines = source.parts('\n')
 
   // Each keyword has the token that's beside it in the list, and there are no other keywords.
@@ -58,8 +60,18 @@ pub fn parse_list(source: [u8]) -> Tokens {
   }
 
   claim if succeeds {
+    every line in lines {
+      every word: Keyword {
+        every token: Token {
+          if gives_spelling(line, word, token, case_variants) { result.get(word) == token }
+        }
+      }
+    }
+  }
+
+  claim if succeeds {
     result.size > 0 and every keyword, token in result {
-      any line in lines { gives(line, keyword, token) }
+      any line in lines { gives_spelling(line, keyword, token, case_variants) }
     }
   }
 
@@ -73,7 +85,9 @@ pub fn parse_list(source: [u8]) -> Tokens {
       and lines.get(number - 1) is some(line)
       and any one: Token {
         any other: Token {
-          one != other and gives(first, keyword, one) and gives(line, keyword, other)
+          one != other
+            and gives_spelling(first, keyword, one, case_variants)
+            and gives_spelling(line, keyword, other, case_variants)
         }
       }
   }
@@ -88,20 +102,23 @@ pub fn parse_list(source: [u8]) -> Tokens {
     invariant every keyword, token in tokens {
       first_lines.get(keyword) is some(number)
         and lines.get(number - 1) is some(first)
-        and gives(first, keyword, token)
+        and gives_spelling(first, keyword, token, case_variants)
     }
 
     line_number += 1
     prove lines[line_number - 1] == line
     entry = parse_line(line) catch fault { fail ListError.bad_line(line_number, fault) }
-    (keyword, token) = entry else continue
-    if tokens.get(keyword) is some(earlier) {
-      if earlier != token {
-        fail ListError.two_tokens(keyword, first_lines[keyword], line_number)
+    (listed, token) = entry else continue
+    spellings = if case_variants { variants.spellings(listed) } else { [listed] }
+    for keyword in spellings {
+      if tokens.get(keyword) is some(earlier) {
+        if earlier != token {
+          fail ListError.two_tokens(keyword, first_lines[keyword], line_number)
+        }
+      } else {
+        first_lines[keyword] = line_number
+        tokens[keyword] = token
       }
-    } else {
-      first_lines[keyword] = line_number
-      tokens[keyword] = token
     }
   }
 
@@ -136,6 +153,13 @@ spec fn gives(line: [u8], keyword: Keyword, token: Token) -> Bool {
   line.utf8() is some(text)
     and fields(text) is [first, second]
     and first == keyword
+    and second == token
+}
+
+spec fn gives_spelling(line: [u8], word: Keyword, token: Token, case_variants: Bool) -> Bool {
+  line.utf8() is some(text)
+    and fields(text) is [first, second]
+    and (first == word or (case_variants and variants.is_spelling(word, first)))
     and second == token
 }
 

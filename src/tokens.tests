@@ -1,7 +1,7 @@
-import ./samples { Spelling }
+import ./samples { MixedCase, Spelling }
 
-fn pairs_in(source: [u8]) -> List<Text> {
-  parse_list(source).map((keyword, token) => "{keyword}={token}").sorted()
+fn pairs_in(source: [u8], case_variants: Bool = false) -> List<Text> {
+  parse_list(source, case_variants).map((keyword, token) => "{keyword}={token}").sorted()
 }
 
 test "a list has a keyword and a token on each line, and blank lines and repeats are skipped" {
@@ -77,5 +77,50 @@ test "a list is accepted unless two of its lines disagree" (
     expect parse_list(list) fails :two_tokens(_, _, _)
   } else {
     expect pairs_in(list) == Set.of(lines.map(((word, token)) => "{word}={token}")).keys().sorted()
+  }
+}
+
+test "with case variants, each spelling has its keyword's token, whose own case is kept" {
+  expect pairs_in("iF t_If\n+= 7\nx X\nIF t_If", case_variants: true)
+    == ["+==7", "IF=t_If", "If=t_If", "X=X", "iF=t_If", "if=t_If", "x=X"]
+}
+
+test "keywords that differ only in case can have different tokens, unless they share spellings" {
+  (list, shared) = each(
+    ("null A\n\nNULL B", "NULL"),
+    ("NULL A\n\nnull B", "null"),
+    ("x A\n\nX B", "X"),
+    ("nUll A\n\nnuLl B", "null"),
+  )
+  expect pairs_in(list).size == 2
+  expect parse_list(list, case_variants: true) fails :two_tokens(keyword, 1, 3)
+    and keyword == shared
+}
+
+test "with case variants, the first line that's at fault is still the one that's named" {
+  expect parse_list("if A\nIF B\ndo", case_variants: true) fails :two_tokens("IF", 1, 2)
+  expect parse_list("if A\ndo\nIF B", case_variants: true) fails :bad_line(2, :no_token)
+  expect parse_list("do A\nif A\nIf A\nIF B\nDO B", case_variants: true) fails :two_tokens(
+    "IF",
+    2,
+    4,
+  )
+}
+
+test "with case variants, a list is accepted unless two lines that differ only in case disagree" (
+  first: (MixedCase, Bool),
+  rest: List<(MixedCase, Bool)>,
+) {
+  lines = ([first] + rest).map(((word, is_one)) => (samples.spell_mixed(word), Int(is_one)))
+  list = lines.map(((keyword, token)) => "{keyword} {token}").join("\n")
+  folded = lines.map(((keyword, token)) => (keyword.lower_ascii(), token))
+  if folded.any(((keyword, token)) => folded.has((keyword, 1 - token))) {
+    expect parse_list(list, case_variants: true) fails :two_tokens(_, _, _)
+  } else {
+    pairs = lines.flat_map(((listed, token)) => {
+      variants.spellings(listed).map(word => "{word}={token}")
+    })
+
+    expect pairs_in(list, case_variants: true) == Set.of(pairs).keys().sorted()
   }
 }
