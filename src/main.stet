@@ -12,6 +12,7 @@ import ./spread
 import ./table { Table }
 import ./table_file
 import ./tokens { Tokens }
+import ./variants
 
 // A file is only saved where the command line says, and if that isn't the command's own input.
 // Nothing is ever written but the table for the list that was read, or the lookup for the table.
@@ -22,9 +23,9 @@ claim before io.save(path, file, _) {
       and (any read_whole(from) returned source {
         from.path() == list_file.path()
           and if options.tokens {
-            is_table_with_tokens_for(file, source, options.effort)
+            is_table_with_tokens_for(file, source, options)
           } else {
-            is_table_for(file, source, options.effort)
+            is_table_for(file, source, options)
           }
       })
   })
@@ -39,21 +40,24 @@ claim before io.save(path, file, _) {
 
 claim never uses files except [files.read, io.save]
 
-spec fn is_table_for(file: [u8], source: [u8], effort: Size) -> Bool {
+spec fn is_table_for(file: [u8], source: [u8], options: Build) -> Bool {
   any keywords.parse_list(parsed) returned list {
     parsed == source
       and (any search.build(searched, steps) returned built {
-        searched == list and steps == effort and file == table_file.encode(built).bytes
+        searched == (if options.case_variants { variants.expand(list) } else { list })
+          and steps == options.effort
+          and file == table_file.encode(built).bytes
       })
   }
 }
 
-spec fn is_table_with_tokens_for(file: [u8], source: [u8], effort: Size) -> Bool {
-  any tokens.parse_list(parsed) returned given {
+spec fn is_table_with_tokens_for(file: [u8], source: [u8], options: Build) -> Bool {
+  any tokens.parse_list(parsed, case_variants) returned given {
     parsed == source
+      and case_variants == options.case_variants
       and (any search.build(searched, steps) returned built {
         searched == given.keys().sorted()
-          and steps == effort
+          and steps == options.effort
           and built.with_tokens(given) is some(made)
           and file == table_file.encode(made).bytes
       })
@@ -80,6 +84,7 @@ data Build {
   out: cli.File,                 // where to write the table
   effort: Size = 1_000_000_000,  // how many steps the search may take
   tokens: Bool,                  // each keyword is followed by its token, a name or a number
+  case_variants: Bool,           // also accept each keyword as in select, SELECT and Select
 }
 
 data Classify {
@@ -120,11 +125,15 @@ fn read_whole(file: cli.File) -> List<u8> {
 }
 
 // The keywords are sorted, with or without tokens, so that both give the same search.
-fn read_list(file: cli.File, has_tokens: Bool) -> (List<Keyword>, Tokens?) {
+fn read_list(file: cli.File, options: Build) -> (List<Keyword>, Tokens?) {
   source = read_whole(file)
   {
-    if not has_tokens { return (keywords.parse_list(source), none) }
-    given = tokens.parse_list(source)
+    if not options.tokens {
+      listed = keywords.parse_list(source)
+      return (if options.case_variants { variants.expand(listed) } else { listed }, none)
+    }
+
+    given = tokens.parse_list(source, options.case_variants)
     (given.keys().sorted(), some(given))
   } catch e {
     fail Failure { exit: :bad_input, message: "{file.text()}: {e}" }
@@ -157,7 +166,7 @@ fn build(list_file: cli.File, options: Build) {
   claim never uses Stdout except [print]
   claim never uses Console except [print]
 
-  (list, given) = read_list(list_file, options.tokens)
+  (list, given) = read_list(list_file, options)
   if is_same_file(list_file.path(), options.out.path()) {
     fail Failure { exit: :bad_input, message: "--out is the keyword list" }
   }

@@ -54,6 +54,13 @@ test "$(size -A lookup.o | awk '/^\.(rodata|data|bss)/ { n += $2 } END { print n
 cp "$here/../samples/sql.txt" words
 check_words 'the sample of SQL'
 
+awk '{ print $0, NR }' words > list
+awk '{ print $0, NR; print tolower($0), NR; print substr($0, 1, 1) tolower(substr($0, 2)), NR }' \
+  words > expected
+"$PROGRAM" build list -o table --tokens --case-variants > summary
+grep -q '^441 keywords in' summary
+check_table 'the sample of SQL, with case variants'
+
 printf '%s\n' '"' "'" '\' '\\' 'a\' '\n' '\x41' '\0' '/*' '*/' '//' '??/' '??=' '???' '%s' '#if' \
   '$' '{' 'é' 'éa' 'aé' 'für' '日本' '😀' > words
 check_words 'keywords that are awkward in C'

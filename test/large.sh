@@ -38,6 +38,18 @@ awk '{ print $0 ($1 == "keyword" ? "\tT_" toupper($2) : "") }' expected > expect
 "$PROGRAM" classify token_table text | cmp - expected_tokens
 cat text | "$PROGRAM" classify token_table | cmp - expected_tokens
 
+# Case variants give the table that writing out each spelling does, with or without tokens.
+spell_out() {
+  awk '{ word = $1; print; $1 = toupper(word); print; $1 = substr($1, 1, 1) substr(word, 2); print }' "$1"
+}
+
+spell_out list | "$PROGRAM" build /dev/stdin -o spelled_out > summary
+"$PROGRAM" build list -o varied --case-variants | cmp - summary
+cmp varied spelled_out
+spell_out with_tokens | "$PROGRAM" build /dev/stdin -o spelled_out --tokens > summary
+"$PROGRAM" build with_tokens -o varied --tokens --case-variants | cmp - summary
+cmp varied spelled_out
+
 # Every core stops if the output can't be written.
 code=0
 "$PROGRAM" classify table text > /dev/full 2> err || code=$?
