@@ -109,21 +109,34 @@ pub fn parse_list(source: [u8], case_variants: Bool = false) -> Tokens {
     prove lines[line_number - 1] == line
     entry = parse_line(line) catch fault { fail ListError.bad_line(line_number, fault) }
     (listed, token) = entry else continue
-    spellings = if case_variants { variants.spellings(listed) } else { [listed] }
-    for keyword in spellings {
-      if tokens.get(keyword) is some(earlier) {
-        if earlier != token {
-          fail ListError.two_tokens(keyword, first_lines[keyword], line_number)
-        }
-      } else {
-        first_lines[keyword] = line_number
-        tokens[keyword] = token
+    if case_variants {
+      for spelling in variants.spellings(listed) {
+        add(edit tokens, edit first_lines, spelling, token, line_number)
       }
+    } else {
+      add(edit tokens, edit first_lines, listed, token, line_number)
     }
   }
 
   if tokens.is_empty() { fail ListError.empty }
   tokens
+}
+
+fn add(
+  edit tokens: Tokens,
+  edit first_lines: Map<Keyword, Int>,
+  keyword: Keyword,
+  token: Token,
+  line_number: Int,
+) {
+  if tokens.get(keyword) is some(earlier) {
+    if earlier != token {
+      fail ListError.two_tokens(keyword, first_lines[keyword], line_number)
+    }
+  } else {
+    first_lines[keyword] = line_number
+    tokens[keyword] = token
+  }
 }
 
 // Returns none if the line is blank.
