@@ -105,12 +105,24 @@ pub fn parse_list(source: [u8], case_variants: Bool = false) -> Tokens {
         and gives_spelling(first, keyword, token, case_variants)
     }
 
+    invariant every done in lines[..line_number] { is_taken_in(done, tokens, case_variants) }
+
     line_number += 1
     prove lines[line_number - 1] == line
     entry = parse_line(line) catch fault { fail ListError.bad_line(line_number, fault) }
     (listed, token) = entry else continue
     if case_variants {
-      for spelling in variants.spellings(listed) {
+      spellings = variants.spellings(listed)
+      spec before = tokens
+      for at, spelling in spellings {
+        invariant every keyword, given in before { tokens.get(keyword) == given }
+        invariant every done in spellings[..at] { tokens.get(done) == token }
+        invariant every keyword, given in tokens {
+          first_lines.get(keyword) is some(number)
+            and lines.get(number - 1) is some(first)
+            and gives_spelling(first, keyword, given, case_variants)
+        }
+
         add(edit tokens, edit first_lines, spelling, token, line_number)
       }
     } else {
@@ -174,6 +186,15 @@ spec fn gives_spelling(line: [u8], word: Keyword, token: Token, case_variants: B
     and fields(text) is [first, second]
     and (first == word or (case_variants and variants.is_spelling(word, first)))
     and second == token
+}
+
+spec fn is_taken_in(line: [u8], tokens: Tokens, case_variants: Bool) -> Bool {
+  (is_blank(line) or any keyword, token in tokens { gives(line, keyword, token) })
+    and every word: Keyword {
+      every token: Token {
+        if gives_spelling(line, word, token, case_variants) { tokens.get(word) == token }
+      }
+    }
 }
 
 spec fn has_fault(line: [u8], fault: Fault) -> Bool {

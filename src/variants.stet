@@ -19,7 +19,15 @@ pub fn expand(listed: [Keyword]) -> List<Keyword> {
 
   claim every i in 1..result.size { result[i - 1] < result[i] }
 
-  var all = listed.flat_map(spellings)
+  var all = List<Keyword>()
+  for at, keyword in listed {
+    invariant every word: Keyword {
+      all.has(word) == any done in listed[..at] { is_spelling(word, done) }
+    }
+
+    all.append(spellings(keyword))
+  }
+
   all.sort()
   all.dedup()
   all
