@@ -44,7 +44,13 @@ spec fn is_table_for(file: [u8], source: [u8], options: Build) -> Bool {
   any keywords.parse_list(parsed) returned list {
     parsed == source
       and (any search.build(searched, steps) returned built {
-        searched == (if options.case_variants { variants.expand(list) } else { list })
+        (if options.case_variants {
+          any variants.expand(listed) returned spellings {
+            listed == list and searched == spellings
+          }
+        } else {
+          searched == list
+        })
           and steps == options.effort
           and file == table_file.encode(built).bytes
       })
