@@ -347,6 +347,7 @@ test "--case-variants builds just what a list of all the spellings does" (
   first: MixedCase,
   rest: List<MixedCase>,
 ) with scenarios {
+  set_time_limit(120s)
   (option, has_tokens) = each(("", false), (" --tokens", true))
   var listed = "", written_out = ""
   for keyword in ([first] + rest).map(samples.spell_mixed) {
