@@ -137,3 +137,25 @@ test "a file that becomes shorter fails, and one that grows is read as far as it
   expect lines_of(classifier, second) fails io.Error { reason: :busy, .. }
   expect count(classifier, third) fails io.Error { reason: :busy, .. }
 }
+
+// Writes over the text in place, so that it's never shorter than it was.
+fn overwrite(text: [u8]) { io.open_to_write("text").write_at(0, text) }
+
+test "a word that's rewritten between two pieces isn't taken for a keyword" {
+  reserved = search.build(["do", "if"], 1000).with_tokens(tokens.parse_list("if 1\ndo 2"))
+  classifier = Classifier.new(reserved else panic("each has a token"))
+  gap = " ".repeat(each(0..3))
+  Fs.files["text"] = (gap + "if\n".repeat(100)).bytes
+  with Printer = Printed {} {
+    label(classifier, input.open("text", classifier, 4), bytes => {
+      Printer.print(bytes)
+      overwrite(gap + "do\n".repeat(100))
+    })
+
+    lines = Printer.printed().utf8_lossy().lines().map(line => copy line)
+    expect lines.size == 100
+    for line in lines {
+      expect line is "keyword\tif\t1" | "keyword\tdo\t2" | "other\tio" | "other\tdf"
+    }
+  }
+}

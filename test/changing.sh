@@ -1,0 +1,43 @@
+#!/bin/sh
+# Changes a large text while classify waits for a slow reader.
+set -eu
+export LC_ALL=C
+
+repeat_line() { yes "$1" | head -n 1000000; }
+
+# Runs the command $1, and then $2 once its output has begun. Saves that output in out, its
+# messages in err and its exit code in code.
+meanwhile() {
+  { status=0; eval "$1" 2> err || status=$?; echo $status > code; } \
+    | { dd bs=1 count=1 2> /dev/null; sleep 0.2; eval "$2"; cat; } > out
+}
+
+expect_code() {
+  test "$(cat code)" = "$1" || { echo "expected exit code $1, but got $(cat code): $(cat err)"; exit 1; }
+}
+
+# Each line of out has the label and the token that the list $1 gives its word.
+expect_true_lines() {
+  awk 'NR == FNR { line[$1] = "keyword\t" $1 (NF > 1 ? "\t" $2 : ""); next }
+    $0 != ($2 in line ? line[$2] : "other\t" $2) { print "a false line: " $0; exit 1 }' "$1" out
+}
+
+printf 'if 1\ndo 2\n' > list
+"$PROGRAM" build list --tokens -o table > summary
+printf 'if\nwhile\n' > plain_list
+"$PROGRAM" build plain_list -o plain_table > summary
+
+for cores in 1 4; do
+  export STET_CORES=$cores
+
+  repeat_line if > text
+  meanwhile '"$PROGRAM" classify table text' 'repeat_line do 1<> text'
+  expect_code 0
+  expect_true_lines list
+  test "$(wc -l < out)" = 1000000
+
+  repeat_line 'if x' > text
+  meanwhile '"$PROGRAM" classify plain_table text' 'repeat_line while 1<> text'
+  expect_code 0
+  expect_true_lines plain_list
+done
