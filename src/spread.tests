@@ -4,6 +4,7 @@ import ./keywords { Keyword }
 import ./samples
 import ./search
 import ./tokens
+import ./table { Table }
 
 type PieceSize = Int where 1 <= it <= 12
 type Word = keyword | other | long_keyword | longer
@@ -158,4 +159,59 @@ test "a word that's rewritten between two pieces isn't taken for a keyword" {
       expect line is "keyword\tif\t1" | "keyword\tdo\t2" | "other\tio" | "other\tdf"
     }
   }
+}
+
+// Words that can be spliced into each other, and into keywords.
+table Part | written: Str {
+  short    | "if "
+  alike    | "do\n"
+  long     | "while "
+  longer   | "whilewhile"
+  letter   | "i"
+  gap      | " "
+}
+
+type Version = List<Part> where 1 <= it.size <= 6
+
+const changing_size = 120
+
+fn text_of(version: Version) -> List<u8> {
+  version.map(part => part.written).join("").repeat(changing_size).bytes[..changing_size]
+}
+
+fn changing_table(has_tokens: Bool) -> Table {
+  built = search.build(["do", "if", "while"], 1000)
+  if has_tokens { samples.with_tokens(built) } else { built }
+}
+
+fn expect_true_line(reserved: Table, line: Str) {
+  word = line.split('\t').get(1) else panic("{line} shows no word")
+  keyword = Keyword.of(word) else panic("{line} shows no word")
+  token = if reserved.token_of(keyword) is some(own) { "\t{own}" } else { "" }
+  expect line
+    == if reserved.keywords().has(keyword) { "keyword\t{word}{token}" } else { "other\t{word}" }
+}
+
+test "however a text is rewritten, each line has the label and the token of the word that it shows" (
+  first: Version,
+  later: List<Version>,
+  piece_size: PieceSize,
+  has_tokens: Bool,
+) {
+  reserved = changing_table(has_tokens)
+  classifier = Classifier.new(reserved)
+  versions = ([first] + later).map(version => text_of(version))
+  Fs.files["text"] = versions[0]
+  simulate(only: [], () => {
+    with Printer = Printed {} {
+      label(classifier, input.open("text", classifier, piece_size), bytes => {
+        Printer.print(bytes)
+        overwrite(sim.one_of(versions))
+      })
+
+      output = Printer.printed().utf8_lossy()
+      expect output.is_empty() or output.ends_with("\n")
+      for line in output.lines() { expect_true_line(reserved, line) }
+    }
+  })
 }
