@@ -215,3 +215,16 @@ test "however a text is rewritten, each line has the label and the token of the 
     }
   })
 }
+
+test "a text that's emptied doesn't leave half a keyword's line" {
+  classifier = classifier_for(["if"])
+  Fs.files["text"] = (" ".repeat(each(0..3)) + "if\n".repeat(100)).bytes
+  with Printer = Printed {} {
+    expect label(classifier, input.open("text", classifier, 4), bytes => {
+      Printer.print(bytes)
+      io.open_to_write("text").resize(0)
+    }) fails io.Error { reason: :busy, .. }
+
+    expect Printer.printed().ends_with("keyword\tif\n")
+  }
+}

@@ -22,6 +22,14 @@ expect_true_lines() {
     $0 != ($2 in line ? line[$2] : "other\t" $2) { print "a false line: " $0; exit 1 }' "$1" out
 }
 
+# The text $1 was said to be shorter, and out ends with a whole line.
+expect_shortened() {
+  expect_code 2
+  echo "kwtable: $1: it became shorter while it was read" | diff - err
+  test "$(tail -c 1 out)" = '' || { echo "the last line is cut short: $(tail -n 1 out)"; exit 1; }
+  expect_true_lines list
+}
+
 printf 'if 1\ndo 2\n' > list
 "$PROGRAM" build list --tokens -o table > summary
 printf 'if\nwhile\n' > plain_list
@@ -40,4 +48,15 @@ for cores in 1 4; do
   meanwhile '"$PROGRAM" classify plain_table text' 'repeat_line while 1<> text'
   expect_code 0
   expect_true_lines plain_list
+
+  # The first is large enough for several cores, and the second is read in order.
+  for size in 3000000 450000; do
+    repeat_line if | head -c $size > text
+    meanwhile '"$PROGRAM" classify table text' ': > text'
+    expect_shortened text
+
+    repeat_line if | head -c $size > text
+    meanwhile '"$PROGRAM" classify table < text' ': > text'
+    expect_shortened 'standard input'
+  done
 done
