@@ -173,10 +173,8 @@ table Part | written: Str {
 
 type Version = List<Part> where 1 <= it.size <= 6
 
-const changing_size = 120
-
-fn text_of(version: Version) -> List<u8> {
-  version.map(part => part.written).join("").repeat(changing_size).bytes[..changing_size]
+fn text_of(version: Version, size: Size) -> List<u8> {
+  version.map(part => part.written).join("").repeat(size).bytes[..size]
 }
 
 fn changing_table(has_tokens: Bool) -> Table {
@@ -200,7 +198,7 @@ test "however a text is rewritten, each line has the label and the token of the 
 ) {
   reserved = changing_table(has_tokens)
   classifier = Classifier.new(reserved)
-  versions = ([first] + later).map(version => text_of(version))
+  versions = ([first] + later).map(version => text_of(version, 120))
   Fs.files["text"] = versions[0]
   simulate(only: [], () => {
     with Printer = Printed {} {
@@ -227,4 +225,35 @@ test "a text that's emptied doesn't leave half a keyword's line" {
 
     expect Printer.printed().ends_with("keyword\tif\n")
   }
+}
+
+test "if a text is cut short, no line is lost unnoticed, and only a long word's is unfinished" (
+  version: Version,
+  piece_size: PieceSize,
+  kept_percent: u8,
+  has_tokens: Bool,
+  is_read_in_order: Bool,
+) {
+  classifier = Classifier.new(changing_table(has_tokens))
+  (size, own_size) = if is_read_in_order { (5000, 1000) } else { (120, piece_size) }
+  Fs.files["text"] = text_of(version, size)
+  whole = lines_of(classifier, input.open("text", classifier, own_size))
+  simulate(only: [], () => {
+    with Printer = Printed {} {
+      label(classifier, input.open("text", classifier, own_size), bytes => {
+        Printer.print(bytes)
+        io.open_to_write("text").resize(size * (kept_percent % 100) / 100)
+      }) catch io.Error { reason: :busy, .. } {
+        output = Printer.printed()
+        unfinished = output[(output.find_last('\n') else -1) + 1..]
+        expect whole.starts_with(output)
+        expect unfinished.is_empty()
+          or (unfinished.strip_prefix("other\t") is some(word) and word.size > "while".size)
+        return
+      }
+
+      // All of the text had been read by then.
+      expect Printer.printed() == whole
+    }
+  })
 }
