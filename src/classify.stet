@@ -14,7 +14,7 @@ part proofs/classify
 
 pub type Classifier {
   reserved: ProofOnly<Table>,
-  alphabet: Alphabet,
+  pub readonly alphabet: Alphabet,
   sieve: Sieve,
   lookup: Lookup,
   tokens: List<Token>?,  // by each keyword's number
@@ -60,13 +60,6 @@ const max_token_bytes_in_piece = 1 << 26
 pub fn Classifier.max_piece_size(self) -> Size {
   longest_token = (@tokens?.map(token => token.size).max()) else return max_token_bytes_in_piece
   1 + 2 * max_token_bytes_in_piece / (1 + longest_token)
-}
-
-// How much of a text a piece needs before its start. A line's token depends on its whole word.
-pub fn Classifier.look_behind(self) -> Size {
-  claim result > 0 and (@reserved.tokens is none or result > @longest_keyword())
-
-  if @tokens is none { 1 } else { @lookup.longest + 1 }
 }
 
 pub fn Classifier.cutter(self) -> Cutter {

@@ -2,7 +2,7 @@
 
 import io
 import ./classify { Classifier }
-import ./words { Cutter, OwnedPiece }
+import ./words { Alphabet, Cutter, OwnedPiece, Piece }
 
 const byte_order_mark = "\u{FEFF}"
 
@@ -16,9 +16,7 @@ pub type Input = large_file(LargeFile) | stream(Stream)
 // Opens standard input if there's no path.
 pub fn open(path: Path?, classifier: Classifier, piece_size: PieceSize) -> Input {
   claim if succeeds and result is :large_file(large) {
-    large.overlap == classifier.longest_keyword() + 1
-      and large.look_behind == classifier.look_behind()
-      and any io.File.stat(_) returned found { large.size == found.size }
+    large.is_for(classifier) and any io.File.stat(_) returned found { large.size == found.size }
   }
 
   opened = if path is some(named) { some(io.open(named)) } else { io.open_stdin() }
@@ -33,13 +31,22 @@ pub fn open(path: Path?, classifier: Classifier, piece_size: PieceSize) -> Input
 }
 
 // A file whose pieces can be read in any order, by any core.
+//
+// A piece is read as a stretch of the file, whose last bytes are the next stretch's first. That's
+// their seam, and one piece ends and the next begins after its first byte that isn't in a word. A
+// seam is longer than any keyword, so if it has no such byte, they meet at its end.
 pub type LargeFile {
   file: io.File,
   start: Size,  // after any byte-order mark
   size: Size,   // when it was opened
+  alphabet: Alphabet,
   pub readonly piece_size: PieceSize,
-  overlap: Size,
-  look_behind: Size where it > 0,
+  seam_size: Size,
+}
+  claim 0 < @seam_size <= @piece_size
+
+spec fn LargeFile.is_for(self, classifier: Classifier) -> Bool {
+  @alphabet == classifier.alphabet and @seam_size == classifier.longest_keyword() + 1
 }
 
 fn LargeFile.new(
@@ -48,17 +55,13 @@ fn LargeFile.new(
   classifier: Classifier,
   piece_size: PieceSize,
 ) -> LargeFile {
-  claim if succeeds {
-    result.size == size
-      and result.overlap == classifier.longest_keyword() + 1
-      and result.look_behind == classifier.look_behind()
-  }
+  claim if succeeds { result.size == size and result.is_for(classifier) }
 
   has_mark = file.read_exact(0, byte_order_mark.size) == byte_order_mark.bytes
   start = if has_mark { byte_order_mark.size } else { 0 }
-  overlap = classifier.longest_keyword() + 1
-  look_behind = classifier.look_behind()
-  LargeFile { file, start, size, piece_size: max(piece_size, overlap), overlap, look_behind }
+  seam_size = classifier.longest_keyword() + 1
+  alphabet = classifier.alphabet
+  LargeFile { file, start, size, alphabet, piece_size: max(piece_size, seam_size), seam_size }
 }
 
 pub fn LargeFile.piece_count(self) -> Size {
@@ -67,35 +70,60 @@ pub fn LargeFile.piece_count(self) -> Size {
   (@size - @start) / @piece_size + 1
 }
 
-// Replaces `piece`, whose memory is used again. Fails if the file has become shorter, as a stream
-// does.
-pub fn LargeFile.read(self, number: Size, edit piece: OwnedPiece) {
-  require number < @piece_count()
+// `whole` is the file's text and a last newline.
+spec fn LargeFile.stretch_of(self, whole: [u8], number: Size) -> [u8] {
+  whole[number * @piece_size..].first_items(@piece_size + @seam_size)
+}
 
-  // The pieces follow each other, through the file's text and a last newline.
-  spec first = number * @piece_size
-  claim if succeeds {
-    piece.end - piece.start == min(@piece_size, @size - @start + 1 - first)
-      and min(first, @look_behind) == piece.start <= piece.end <= piece.text.size
-      and piece.text.last() == '\n'
-  }
+// Replaces `stretch`, whose memory is used again. Fails if the file has become shorter, as a stream
+// does.
+pub fn LargeFile.read(self, number: Size, edit stretch: List<u8>) {
+  require number < @piece_count()
 
   claim never uses files except [files.read]
   claim every contents: List<u8> {
     if succeeds and io.holds(@file.name, contents) and @start <= @size <= contents.size {
-      piece.borrow().is_cut_from(contents[@start..@size] + ['\n'], first - piece.start, @overlap)
+      stretch == @stretch_of(contents[@start..@size] + ['\n'], number)
     }
   }
 
-  start = @start + number * @piece_size
-  end = min(start + @piece_size, @size + 1)
-  from = max(start - @look_behind, @start)
-  size = min(end + @overlap, @size) - from
-  piece.text.grow_to(size + 1, 0)
-  piece.text.truncate(size + 1)
-  if @file.read_at(from, edit piece.text[..size]) < size { fail @file.error(:busy) }
-  piece.text[size] = '\n'
-  (piece.start, piece.end) = (start - from, end - from)
+  from = @start + number * @piece_size
+  size = min(@piece_size + @seam_size, @size - from)
+  stretch.grow_to(size, 0)
+  stretch.truncate(size)
+  if @file.read_at(from, edit stretch[..]) < size { fail @file.error(:busy) }
+  if size < @piece_size + @seam_size { stretch.push('\n') }
+}
+
+// Where the piece with this number starts. After the last piece, that's the text's end.
+spec fn LargeFile.start_in(self, whole: [u8], number: Size) -> Size {
+  if number == 0 { 0 } else { @cut_in_seam(whole, min(number * @piece_size, whole.size)) }
+}
+
+pub fn LargeFile.cut(self, number: Size, stretch: [u8]) -> Piece {
+  spec first = number * @piece_size
+  spec longest = @seam_size - 1
+
+  // The pieces of any text follow each other, and each can be classified by itself.
+  claim every whole: List<u8> {
+    if first < whole.size and whole.last() == '\n' and stretch == @stretch_of(whole, number) {
+      first + result.start == @start_in(whole, number)
+        and first + result.end == @start_in(whole, number + 1)
+        and result.is_cut_from(whole, first, @seam_size)
+        and result.has_enough(@alphabet, longest)
+        and (number == 0 or result.has_enough_before(@alphabet, longest))
+        and result.splits_no_keyword(@alphabet, longest)
+    }
+  }
+
+  start = if number == 0 { 0 } else { @cut_in_seam(stretch, 0) }
+  Piece { text: stretch, start, end: @cut_in_seam(stretch, min(@piece_size, stretch.size)) }
+}
+
+fn LargeFile.cut_in_seam(self, text: [u8], at: Size) -> Size {
+  seam = text[at..].first_items(@seam_size)
+  gap = seam.find_where(byte => not @alphabet.has(byte)) else return at + seam.size
+  at + gap + 1
 }
 
 // A text that's read in order.

@@ -6,7 +6,7 @@ import tasks
 import ./classify { Classifier, Counts, Workspace }
 import ./input { Input, LargeFile, Stream }
 import ./lines { Lines }
-import ./words { OwnedPiece, Piece }
+import ./words { Piece }
 
 // Passes the text's lines to `print`, in order.
 pub fn label<E: Copy>(
@@ -77,10 +77,10 @@ locked port Pieces = Dealer { deal }
 fn count_file(classifier: Classifier, file: LargeFile) -> Counts {
   with Pieces = Dealer { piece_count: file.piece_count() } {
     shares = cores.map(List.filled(cores.count(), 0), _ => {
-      var space = Workspace.new(), piece = OwnedPiece {}, counts = Counts.new(classifier)
+      var space = Workspace.new(), stretch = List<u8>(), counts = Counts.new(classifier)
       while Pieces.deal() is some(number) {
-        file.read(number, edit piece)
-        counts.add(classifier, piece.borrow(), edit space)
+        file.read(number, edit stretch)
+        counts.add(classifier, file.cut(number, stretch), edit space)
       }
 
       counts
@@ -146,13 +146,13 @@ fn label_file<E: Copy>(
   core_count = cores.count()
   with Printing = Queue.new(file, core_count + core_count / 2) {
     cores.each(core_count, _ => {
-      var space = Workspace.new(), piece = OwnedPiece {}
+      var space = Workspace.new(), stretch = List<u8>()
       loop {
         // The wait is only canceled once another core has failed.
         :ok(:piece(number, spare)) = has_job.wait_for_item(() => Printing.next_job()) else break
         var output = spare
-        file.read(number, edit piece)
-        classifier.label(piece.borrow(), edit space, edit output)
+        file.read(number, edit stretch)
+        classifier.label(file.cut(number, stretch), edit space, edit output)
         var due = Printing.hand_in(number, output)
         while due.take() is some(ready) {
           print(ready.bytes())

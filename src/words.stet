@@ -131,9 +131,15 @@ pub spec fn Piece.has_enough(self, alphabet: Alphabet, longest: Int) -> Bool {
   }
 }
 
-// A word that the piece starts in has its own start in the text, or is too long to be a keyword.
+// The piece starts between words, or in one that's already too long to be a keyword.
 pub spec fn Piece.has_enough_before(self, alphabet: Alphabet, longest: Int) -> Bool {
-  @start > longest or not alphabet.is_in_word(@text, 0)
+  @start > longest or not alphabet.is_in_word(@text, @start - 1)
+}
+
+// The piece ends with a whole line, or with more of a word than any keyword has.
+pub spec fn Piece.splits_no_keyword(self, alphabet: Alphabet, longest: Int) -> Bool {
+  not alphabet.is_in_word(@text, @end - 1)
+    or every at in @end - longest - 1..@end { alphabet.is_in_word(@text, at) }
 }
 
 pub data OwnedPiece { text: List<u8> = [], start: Size = 0, end: Size = 0 }
@@ -177,6 +183,7 @@ pub fn Cutter.feed(edit self, arrived: [u8]) -> OwnedPiece {
   claim @passed <= result.end and @held == result.text[result.end - @passed..]
   claim result.borrow().has_enough(@alphabet, @longest)
   claim result.borrow().has_enough_before(@alphabet, @longest)
+  claim result.borrow().splits_no_keyword(@alphabet, @longest)
   claim @is_for(old @alphabet, old @longest)
 
   text = concat([@held[..], arrived])
