@@ -121,9 +121,36 @@ pub fn LargeFile.cut(self, number: Size, stretch: [u8]) -> Piece {
 }
 
 fn LargeFile.cut_in_seam(self, text: [u8], at: Size) -> Size {
-  seam = text[at..].first_items(@seam_size)
-  gap = seam.find_where(byte => not @alphabet.has(byte)) else return at + seam.size
-  at + gap + 1
+  at + cut_in(text[at..].first_items(@seam_size), @alphabet)
+}
+
+fn cut_in(seam: [u8], alphabet: Alphabet) -> Size { min(alphabet.word_size(seam) + 1, seam.size) }
+
+// Each seam is read twice, and the file may change in between. So the first reading is kept here,
+// up to its cut, until it has replaced the second. Two pieces then always agree on where they meet.
+pub type Seams {
+  alphabet: Alphabet,
+  piece_size: PieceSize,
+  seam_size: Size,
+  read_once: Map<Size, List<u8>> = Map(),  // by the number of the piece that starts there
+}
+
+pub fn Seams.new(file: LargeFile) -> Seams {
+  Seams { alphabet: file.alphabet, piece_size: file.piece_size, seam_size: file.seam_size }
+}
+
+pub fn Seams.share(edit self, number: Size, edit stretch: [u8]) {
+  size = stretch.size
+  if number > 0 { @share_one(number, edit stretch[..min(@seam_size, size)]) }
+  if size > @piece_size { @share_one(number + 1, edit stretch[@piece_size..]) }
+}
+
+fn Seams.share_one(edit self, number: Size, edit seam: [u8]) {
+  if @read_once.swap_remove(number) is some(earlier) {
+    seam[..earlier.size].copy_from(earlier)
+  } else {
+    @read_once[number] = copy seam[..cut_in(seam, @alphabet)]
+  }
 }
 
 // A text that's read in order.

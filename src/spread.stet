@@ -4,9 +4,9 @@ import cores
 import io
 import tasks
 import ./classify { Classifier, Counts, Workspace }
-import ./input { Input, LargeFile, Stream }
+import ./input { Input, LargeFile, Seams, Stream }
 import ./lines { Lines }
-import ./words { Piece }
+import ./words { OwnedPiece, Piece }
 
 // Passes the text's lines to `print`, in order.
 pub fn label<E: Copy>(
@@ -73,14 +73,23 @@ fn Dealer.deal(edit self) -> Size? {
 }
 
 locked port Pieces = Dealer { deal }
+locked port Sharing = Seams { share }
+
+// Replaces `piece`, whose memory is used again.
+fn read_piece(file: LargeFile, number: Size, edit piece: OwnedPiece) {
+  file.read(number, edit piece.text)
+  Sharing.share(number, edit piece.text)
+  Piece { start, end, .. } = file.cut(number, piece.text)
+  (piece.start, piece.end) = (start, end)
+}
 
 fn count_file(classifier: Classifier, file: LargeFile) -> Counts {
-  with Pieces = Dealer { piece_count: file.piece_count() } {
+  with Pieces = Dealer { piece_count: file.piece_count() }, Sharing = Seams.new(file) {
     shares = cores.map(List.filled(cores.count(), 0), _ => {
-      var space = Workspace.new(), stretch = List<u8>(), counts = Counts.new(classifier)
+      var space = Workspace.new(), piece = OwnedPiece {}, counts = Counts.new(classifier)
       while Pieces.deal() is some(number) {
-        file.read(number, edit stretch)
-        counts.add(classifier, file.cut(number, stretch), edit space)
+        read_piece(file, number, edit piece)
+        counts.add(classifier, piece.borrow(), edit space)
       }
 
       counts
@@ -144,15 +153,15 @@ fn label_file<E: Copy>(
   print: concurrent fn([u8]) fails E | io.Error,
 ) {
   core_count = cores.count()
-  with Printing = Queue.new(file, core_count + core_count / 2) {
+  with Printing = Queue.new(file, core_count + core_count / 2), Sharing = Seams.new(file) {
     cores.each(core_count, _ => {
-      var space = Workspace.new(), stretch = List<u8>()
+      var space = Workspace.new(), piece = OwnedPiece {}
       loop {
         // The wait is only canceled once another core has failed.
         :ok(:piece(number, spare)) = has_job.wait_for_item(() => Printing.next_job()) else break
         var output = spare
-        file.read(number, edit stretch)
-        classifier.label(file.cut(number, stretch), edit space, edit output)
+        read_piece(file, number, edit piece)
+        classifier.label(piece.borrow(), edit space, edit output)
         var due = Printing.hand_in(number, output)
         while due.take() is some(ready) {
           print(ready.bytes())

@@ -3,6 +3,7 @@
 // A word is a longest run of letters, digits, underscores and bytes that aren't ASCII, and of any
 // other character that's in a keyword. So if "font-size" is a keyword, "font-sizes" is one word.
 
+import masks
 import ./keywords { Keyword, has_no_marker }
 
 // The characters that a word can have.
@@ -94,6 +95,24 @@ pub spec fn Alphabet.word_at(self, text: [u8], at: Int) -> [u8] {
   if not @is_in_word(text, at) { return [] }
   rest = text[at..]
   rest[..rest.find_where(byte => not @has(byte)) else rest.size]
+}
+
+// The size of the word that the text starts with. It passes over a long one a block at a time.
+pub simd fn Alphabet.word_size(self, text: [u8]) -> Size {
+  claim result <= text.size and not @is_in_word(text, result)
+  claim every at in 0..result { @is_in_word(text, at) }
+
+  var size: Size = 0, block = [u8(0); 64]
+  while text.size - size >= 64 {
+    invariant size <= text.size and every at in 0..size { @is_in_word(text, at) }
+
+    for k in 0..64 { block[k] = text[size + k] }
+    matches = @matches(block)
+    if masks.bitmask_x64(k => matches[k] == 0) != 0 { break }
+    size += 64
+  }
+
+  size + (text[size..].find_where(byte => not @has(byte)) else text.size - size)
 }
 
 // Where the word starts that goes on up to this index, or the index itself if none does.
@@ -215,4 +234,9 @@ test "a piece starts with the byte before its first word, or with too much of th
   })
 
   expect shown == ["\n[a ]i", " [if ]xx", " [xxi]", "xxi[f]", "xif[ ]if", " []if", " [if\n]"]
+}
+
+test "a word's size is found wherever in a block it ends" {
+  (size, after) = (each(0, 1, 63, 64, 65, 128, 200), each("", " ", " " + "x".repeat(70)))
+  expect Alphabet.new([]).word_size("x".repeat(size) + after) == size
 }
