@@ -31,5 +31,5 @@
 - `explain` lines up the sums of the keywords that are up to 40 columns wide. A wider one's sum just follows it. Tokens have a column between the two, with the same limit.
 - A byte-order mark at the start of a text is skipped. A text doesn't have to be UTF-8.
 - `--count` leaves out the keywords that don't occur, and lists the commonest first, with ties in byte order.
-- A text file is read as far as it went when it was opened. If it becomes shorter meanwhile, that's an error.
+- A text file is read as far as it went when it was opened. If it becomes shorter meanwhile, that's an error, which says so. The output then ends with a whole line, or partway through a word that's already too long to be a keyword.
 - The labels come out while a text is still arriving.

@@ -13,6 +13,9 @@ pub const few_pieces = 8
 
 pub type Input = large_file(LargeFile) | stream(Stream)
 
+// A file ended before the size that it had when it was opened.
+pub data Shortened { name: Text }
+
 // Opens standard input if there's no path.
 pub fn open(path: Path?, classifier: Classifier, piece_size: PieceSize) -> Input {
   claim if succeeds and result is :large_file(large) {
@@ -75,8 +78,7 @@ spec fn LargeFile.stretch_of(self, whole: [u8], number: Size) -> [u8] {
   whole[number * @piece_size..].first_items(@piece_size + @seam_size)
 }
 
-// Replaces `stretch`, whose memory is used again. Fails if the file has become shorter, as a stream
-// does.
+// Replaces `stretch`, whose memory is used again. Fails if the file has become shorter.
 pub fn LargeFile.read(self, number: Size, edit stretch: List<u8>) {
   require number < @piece_count()
 
@@ -91,7 +93,7 @@ pub fn LargeFile.read(self, number: Size, edit stretch: List<u8>) {
   size = min(@piece_size + @seam_size, @size - from)
   stretch.grow_to(size, 0)
   stretch.truncate(size)
-  if @file.read_at(from, edit stretch[..]) < size { fail @file.error(:busy) }
+  if @file.read_at(from, edit stretch[..]) < size { fail Shortened { name: @file.name } }
   if size < @piece_size + @seam_size { stretch.push('\n') }
 }
 
@@ -158,8 +160,8 @@ pub type Stream { reader: io.Reader, cutter: Cutter, max_piece_size: Size, has_e
 
 fn Stream.new(take reader: io.Reader, classifier: Classifier) -> Stream {
   mark = byte_order_mark
-  if reader.fill(1) > 0 and reader.buffered()[0] == mark[0] {
-    _ = reader.fill(mark.size)
+  if fill(edit reader, 1) > 0 and reader.buffered()[0] == mark[0] {
+    _ = fill(edit reader, mark.size)
     if reader.buffered().starts_with(mark) { reader.skip(mark.size) }
   }
 
@@ -169,7 +171,7 @@ fn Stream.new(take reader: io.Reader, classifier: Classifier) -> Stream {
 // Waits for more of the text, and returns none after its end.
 pub fn Stream.next(edit self) -> OwnedPiece? {
   if @has_ended { return none }
-  if @reader.fill(1) == 0 {
+  if fill(edit @reader, 1) == 0 {
     @has_ended = true
     return @cutter.finish()
   }
@@ -178,4 +180,9 @@ pub fn Stream.next(edit self) -> OwnedPiece? {
   piece = @cutter.feed(@reader.buffered()[..size])
   @reader.skip(size)
   piece
+}
+
+// A reader says that it's busy if its file has become shorter.
+fn fill(edit reader: io.Reader, size: Size) -> Int {
+  reader.fill(size) catch io.Error { reason: :busy, .. } { fail Shortened { name: reader.name } }
 }

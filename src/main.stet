@@ -119,6 +119,14 @@ const piece_size = 64 * 1024
 
 data Failure { exit: Exit, message: Text }
 
+fn unreadable(cause: io.Error) -> Failure {
+  Failure { exit: :bad_input, message: cause.unquoted() }
+}
+
+fn shortened(name: Str) -> Failure {
+  Failure { exit: :bad_input, message: "{name}: it became shorter while it was read" }
+}
+
 fn read_whole(file: cli.File) -> List<u8> {
   claim before io.reader(path) { path == file.path() }
   claim if succeeds {
@@ -126,7 +134,7 @@ fn read_whole(file: cli.File) -> List<u8> {
   }
 
   io.reader(file.path()).read_all() catch e {
-    fail Failure { exit: :bad_input, message: e.unquoted() }
+    fail if e.reason is :busy { shortened(e.path) } else { unreadable(e) }
   }
 }
 
@@ -236,8 +244,12 @@ fn classify_text(classifier: Classifier, options: Classify) {
     } else {
       spread.label(classifier, text, print)
     }
-  } catch io.Error(e) {
-    fail Failure { exit: :bad_input, message: e.unquoted() }
+  } catch e {
+    fail match e {
+      io.Error(cause) => unreadable(cause)
+      input.Shortened(cause) => shortened(cause.name)
+      Failure(failure) => failure
+    }
   }
 }
 

@@ -4,7 +4,7 @@ import cores
 import io
 import tasks
 import ./classify { Classifier, Counts, Workspace }
-import ./input { Input, LargeFile, Seams, Stream }
+import ./input { Input, LargeFile, Seams, Shortened, Stream }
 import ./lines { Lines }
 import ./words { OwnedPiece, Piece }
 
@@ -12,7 +12,7 @@ import ./words { OwnedPiece, Piece }
 pub fn label<E: Copy>(
   classifier: Classifier,
   take text: Input,
-  print: concurrent fn([u8]) fails E | io.Error,
+  print: concurrent fn([u8]) fails E | io.Error | Shortened,
 ) {
   match take text {
     :large_file(file) => label_file(classifier, file, print)
@@ -52,7 +52,7 @@ inline fn fold_stream<S: Owned, R: Copy + Owned, E: Copy>(
   take stream: Stream,
   take total: S,
   work: concurrent fn(Piece) -> R,
-  add: concurrent fn(edit S, take R) fails E | io.Error,
+  add: concurrent fn(edit S, take R) fails E | io.Error | Shortened,
 ) -> S {
   for _ in 0..input.few_pieces {
     piece = stream.next() else return total
@@ -150,7 +150,7 @@ locked port Printing = Queue { next_job, hand_in, after_printing }
 fn label_file<E: Copy>(
   classifier: Classifier,
   file: LargeFile,
-  print: concurrent fn([u8]) fails E | io.Error,
+  print: concurrent fn([u8]) fails E | io.Error | Shortened,
 ) {
   core_count = cores.count()
   with Printing = Queue.new(file, core_count + core_count / 2), Sharing = Seams.new(file) {

@@ -135,8 +135,8 @@ test "a file that becomes shorter fails, and one that grows is read as far as it
   io.open_to_write("text").add("if if ")
   expect lines_of(classifier, first) == "keyword\tif\n".repeat(20).bytes
   io.open_to_write("text").resize(30)
-  expect lines_of(classifier, second) fails io.Error { reason: :busy, .. }
-  expect count(classifier, third) fails io.Error { reason: :busy, .. }
+  expect lines_of(classifier, second) fails Shortened { name: "text" }
+  expect count(classifier, third) fails Shortened { name: "text" }
 }
 
 // Writes over the text in place, so that it's never shorter than it was.
@@ -221,7 +221,7 @@ test "a text that's emptied doesn't leave half a keyword's line" {
     expect label(classifier, input.open("text", classifier, 4), bytes => {
       Printer.print(bytes)
       io.open_to_write("text").resize(0)
-    }) fails io.Error { reason: :busy, .. }
+    }) fails Shortened { name: "text" }
 
     expect Printer.printed().ends_with("keyword\tif\n")
   }
@@ -243,7 +243,7 @@ test "if a text is cut short, no line is lost unnoticed, and only a long word's 
       label(classifier, input.open("text", classifier, own_size), bytes => {
         Printer.print(bytes)
         io.open_to_write("text").resize(size * (kept_percent % 100) / 100)
-      }) catch io.Error { reason: :busy, .. } {
+      }) catch Shortened { name: "text" } {
         output = Printer.printed()
         unfinished = output[(output.find_last('\n') else -1) + 1..]
         expect whole.starts_with(output)
