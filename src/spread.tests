@@ -257,3 +257,35 @@ test "if a text is cut short, no line is lost unnoticed, and only a long word's 
     }
   })
 }
+
+locked type Sizes { all: List<Size> = [] }
+
+port Meter {
+  add(size: Size)
+  sizes() -> List<Size>
+}
+
+Sizes is Meter {
+  fn add(edit self, size: Size) { @all.push(size) }
+  fn sizes(self) -> List<Size> { @all }
+}
+
+// The most that's printed at once, of a text that has the keyword "a" until its tokens take 100 MB.
+fn largest_batch(token_size: Size, other_keyword_size: Size, is_file: Bool) -> Size {
+  given = tokens.parse_list("a {"T".repeat(token_size)}\n{"k".repeat(other_keyword_size)} 1")
+  reserved = search.build(given.keys(), 1000).with_tokens(given) else panic("each has a token")
+  classifier = Classifier.new(reserved)
+  repeats = 100_000_000 / token_size
+  text = "a\n".repeat(repeats) + " ".repeat(input.few_pieces << 16)
+  if is_file { Fs.files["text"] = text.bytes } else { Stdin.after(1s, text) }
+  path: Path? = if is_file { some("text") } else { none }
+  with Meter = Sizes {} {
+    label(classifier, input.open(path, classifier, 1 << 16), bytes => Meter.add(bytes.size))
+    expect Meter.sizes().sum() == repeats * ("keyword\ta\t\n".size + token_size)
+    Meter.sizes().max() else panic("something was printed")
+  }
+}
+
+test "a long keyword doesn't make a long token take more memory" {
+  expect largest_batch(1_000_000, 2000, is_file: true) <= largest_batch(1_000_000, 1, is_file: true)
+}
