@@ -289,3 +289,9 @@ fn largest_batch(token_size: Size, other_keyword_size: Size, is_file: Bool) -> S
 test "a long keyword doesn't make a long token take more memory" {
   expect largest_batch(1_000_000, 2000, is_file: true) <= largest_batch(1_000_000, 1, is_file: true)
 }
+
+// README.md allows 400 MB on four cores, and a stream's cores may each be four batches ahead.
+test "whatever the sizes of the tokens and keywords, the lines are printed in small batches" {
+  (token_size, keyword_size) = (each(1000, 10_000, 1_000_000), each(1, 2000, 100_000))
+  expect largest_batch(token_size, keyword_size, is_file: each(true, false)) <= 400_000_000 / 16
+}
