@@ -53,15 +53,6 @@ fn tokens_of(reserved: Table, listed: [Keyword]) -> List<Token>? {
 
 pub fn Classifier.longest_keyword(self) -> Size { @lookup.longest }
 
-// A piece's lines are held until their turn to be printed, and any of its words may add the longest
-// token to them. So if that's very long, pieces have to be small.
-const max_token_bytes_in_piece = 1 << 26
-
-pub fn Classifier.max_piece_size(self) -> Size {
-  longest_token = (@tokens?.map(token => token.size).max()) else return max_token_bytes_in_piece
-  1 + 2 * max_token_bytes_in_piece / (1 + longest_token)
-}
-
 pub fn Classifier.cutter(self) -> Cutter {
   claim result.is_for(@alphabet, @longest_keyword())
 
@@ -219,11 +210,22 @@ pub proof fn a_word_makes_one_line(classifier: Classifier, text: [u8], at: Size)
   }
 }
 
-// Adds the piece's share of the lines. A line that the piece ends in is finished by the next.
-pub fn Classifier.label(self, piece: Piece, edit space: Workspace, edit output: Lines) {
-  claim output.bytes() == old output.bytes() + @lines_for(piece.text, piece.start, piece.end)
+// Adds the piece's share of the lines, and returns how far it got. Tokens can make those any size,
+// so with tokens it stops after a line once the output has `full_size` bytes. A line that the piece
+// ends in is finished by the next.
+pub fn Classifier.label(
+  self,
+  piece: Piece,
+  full_size: Size,
+  edit space: Workspace,
+  edit output: Lines,
+) -> Size {
+  claim result == piece.end or piece.start < result < piece.end
+  claim output.bytes() == old output.bytes() + @lines_for(piece.text, piece.start, result)
 
-  if @tokens is some(by_number) { return @label_with_tokens(piece, by_number, edit output) }
+  if @tokens is some(by_number) {
+    return @label_with_tokens(piece, by_number, full_size, edit output)
+  }
 
   var at = piece.start
   while at < piece.end {
@@ -242,12 +244,29 @@ pub fn Classifier.label(self, piece: Piece, edit space: Workspace, edit output: 
     )
     at += min(piece.end - at, window.max_size)
   }
+
+  piece.end
 }
 
 // A token can be of any length, so these lines are made a word at a time, and not from patterns.
-fn Classifier.label_with_tokens(self, piece: Piece, by_number: [Token], edit output: Lines) {
+fn Classifier.label_with_tokens(
+  self,
+  piece: Piece,
+  by_number: [Token],
+  full_size: Size,
+  edit output: Lines,
+) -> Size {
   proved require @tokens is some(own) and own == by_number
-  claim output.bytes() == old output.bytes() + @lines_for(piece.text, piece.start, piece.end)
+  claim result == piece.end or piece.start < result < piece.end
+  claim output.bytes() == old output.bytes() + @lines_for(piece.text, piece.start, result)
+
+  // It goes no more than one line beyond that size.
+  spec line_size = "keyword\t\t\n".size + piece.end - piece.start
+  claim every longest: Size {
+    if every token in by_number { token.size <= longest } {
+      output.bytes().size <= max(old output.bytes().size, full_size) + line_size + longest
+    }
+  }
 
   text = piece.text
   var at = piece.start, start = @alphabet.word_start(text, at)
@@ -256,6 +275,7 @@ fn Classifier.label_with_tokens(self, piece: Piece, by_number: [Token], edit out
     invariant at > piece.end or start == @alphabet.start_of(text, at)
     invariant output.bytes()
       == old output.bytes() + @lines_for(text, piece.start, min(at, piece.end))
+    invariant output.bytes().size <= max(old output.bytes().size, full_size)
 
     var end = at
     while end < text.size and @alphabet.has(text[end]) {
@@ -274,7 +294,7 @@ fn Classifier.label_with_tokens(self, piece: Piece, by_number: [Token], edit out
       }
 
       output.extend(text[at..min(end, piece.end)])
-      if end >= piece.end { return }
+      if end >= piece.end { return piece.end }
       prove @alphabet.start_of(text, end) == start
       prove @ending(text[start..end])
         == if found.is_found { ['\t'] + by_number[found.number].bytes + ['\n'] } else { ['\n'] }
@@ -284,11 +304,14 @@ fn Classifier.label_with_tokens(self, piece: Piece, by_number: [Token], edit out
       }
 
       output.extend("\n")
+      if output.bytes().size >= full_size { return end + 1 }
     }
 
     at = end + 1
     start = at
   }
+
+  piece.end
 }
 
 spec fn Classifier.has_flagged(self, piece: Piece, at: Int, is_keyword: Flags) -> Bool {

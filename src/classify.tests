@@ -36,7 +36,11 @@ fn classify_all(reserved: Table, text: [u8], arrival_size: Size) -> (List<u8>, C
   var cutter = classifier.cutter(), space = Workspace.new()
   var output = Lines.new(), counts = Counts.new(classifier)
   for piece in text.chunks(arrival_size).map(arrived => cutter.feed(arrived)) + [cutter.finish()] {
-    classifier.label(piece.borrow(), edit space, edit output)
+    var rest = piece.borrow()
+    while rest.start < rest.end {
+      rest.start = classifier.label(rest, output.bytes().size + 100, edit space, edit output)
+    }
+
     counts.add(classifier, piece.borrow(), edit space)
   }
 
@@ -136,8 +140,8 @@ test "a text may be cut into two pieces anywhere" {
   var space = Workspace.new()
   for cut in 0..=text.size {
     var output = Lines.new()
-    classifier.label(Piece { text, start: 0, end: cut }, edit space, edit output)
-    classifier.label(Piece { text, start: cut, end: text.size }, edit space, edit output)
+    _ = classifier.label(Piece { text, start: 0, end: cut }, 999, edit space, edit output)
+    _ = classifier.label(Piece { text, start: cut, end: text.size }, 999, edit space, edit output)
     expect output.bytes() == plain_lines(list, text, reserved.tokens)
   }
 }

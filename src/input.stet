@@ -25,9 +25,8 @@ pub fn open(path: Path?, classifier: Classifier, piece_size: PieceSize) -> Input
   opened = if path is some(named) { some(io.open(named)) } else { io.open_stdin() }
   file = take opened else return :stream(Stream.new(io.stdin(), classifier))
   stat = file.stat()
-  own_size = min(piece_size, classifier.max_piece_size())
-  if stat.kind is :file and stat.size > few_pieces * own_size {
-    :large_file(LargeFile.new(file, stat.size, classifier, own_size))
+  if stat.kind is :file and stat.size > few_pieces * piece_size {
+    :large_file(LargeFile.new(file, stat.size, classifier, piece_size))
   } else {
     :stream(Stream.new(file.into_reader(), classifier))
   }
@@ -156,7 +155,7 @@ fn Seams.share_one(edit self, number: Size, edit seam: [u8]) {
 }
 
 // A text that's read in order.
-pub type Stream { reader: io.Reader, cutter: Cutter, max_piece_size: Size, has_ended: Bool = false }
+pub type Stream { reader: io.Reader, cutter: Cutter, has_ended: Bool = false }
 
 fn Stream.new(take reader: io.Reader, classifier: Classifier) -> Stream {
   mark = byte_order_mark
@@ -165,7 +164,7 @@ fn Stream.new(take reader: io.Reader, classifier: Classifier) -> Stream {
     if reader.buffered().starts_with(mark) { reader.skip(mark.size) }
   }
 
-  Stream { reader, cutter: classifier.cutter(), max_piece_size: classifier.max_piece_size() }
+  Stream { reader, cutter: classifier.cutter() }
 }
 
 // Waits for more of the text, and returns none after its end.
@@ -176,9 +175,8 @@ pub fn Stream.next(edit self) -> OwnedPiece? {
     return @cutter.finish()
   }
 
-  size = min(@reader.buffered().size, @max_piece_size)
-  piece = @cutter.feed(@reader.buffered()[..size])
-  @reader.skip(size)
+  piece = @cutter.feed(@reader.buffered())
+  @reader.skip(@reader.buffered().size)
   piece
 }
 

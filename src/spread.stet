@@ -21,14 +21,48 @@ pub fn label<E: Copy>(
         stream,
         0,
         piece => {
-          var space = Workspace.new(), output = Lines.new()
-          classifier.label(piece, edit space, edit output)
-          output
+          var space = Workspace.new()
+          Batch.new(classifier, piece, edit space, Lines.new())
         },
-        (edit _, take output) => print(output.bytes()),
+        (edit _, take batch) => { _ = batch.print(classifier, print) },
       )
     }
   }
+}
+
+// A piece's lines, which wait for their turn to be printed. If long tokens would make them too
+// large for that, the rest of the piece waits in their place.
+type Batch { lines: Lines, rest: OwnedPiece? }
+
+const waiting_size = 8 << 20
+
+// The rest's lines are printed as they're made, while they're still in the core's own cache.
+const printing_size = 256 << 10
+
+fn Batch.new(
+  classifier: Classifier,
+  piece: Piece,
+  edit space: Workspace,
+  take lines: Lines,
+) -> Batch {
+  start = classifier.label(piece, waiting_size, edit space, edit lines)
+  if start == piece.end { return Batch { lines, rest: none } }
+  Batch { lines, rest: OwnedPiece { text: piece.text, start, end: piece.end } }
+}
+
+// Prints all of the piece's lines, and returns their buffer to be used again.
+fn Batch.print<E>(take self, classifier: Classifier, print: fn([u8]) fails E) -> Lines {
+  var lines = take @lines
+  print(lines.bytes())
+  var rest = take @rest else return lines
+  var space = Workspace.new()
+  while rest.start < rest.end {
+    lines.clear()
+    rest.start = classifier.label(rest.borrow(), printing_size, edit space, edit lines)
+    print(lines.bytes())
+  }
+
+  lines
 }
 
 pub fn count(classifier: Classifier, take text: Input) -> Counts {
@@ -107,7 +141,7 @@ type Queue {
   dealer: Dealer,
   printed: Size = 0,
   spares: List<Lines>,
-  early: List<Lines?>,  // at the piece's number, modulo the number of buffers
+  early: List<Batch?>,  // at the piece's number, modulo the number of buffers
 }
 
 type Job = piece(Size, Lines) | finished
@@ -118,7 +152,7 @@ fn Queue.new(file: LargeFile, buffer_count: Size) -> Queue {
   Queue {
     dealer: Dealer { piece_count: file.piece_count() },
     spares: List.filled_by(buffer_count, _ => Lines.with_room_for(file.piece_size)),
-    early: List<Lines?>.filled(buffer_count, none),
+    early: List<Batch?>.filled(buffer_count, none),
   }
 }
 
@@ -129,15 +163,15 @@ fn Queue.next_job(edit self) -> Job? {
   :piece(number, try @spares.pop())
 }
 
-// Gives the lines back if it's their turn to be printed.
-fn Queue.hand_in(edit self, number: Size, take output: Lines) -> Lines? {
-  if number == @printed { return output }
-  @early[number % @early.size] = output
+// Gives the batch back if it's its turn to be printed.
+fn Queue.hand_in(edit self, number: Size, take batch: Batch) -> Batch? {
+  if number == @printed { return batch }
+  @early[number % @early.size] = batch
   none
 }
 
 // Takes the lines that were just printed, and returns the next piece's if they're ready.
-fn Queue.after_printing(edit self, take output: Lines) -> Lines? {
+fn Queue.after_printing(edit self, take output: Lines) -> Batch? {
   output.clear()
   @spares.push(output)
   @printed += 1
@@ -159,13 +193,11 @@ fn label_file<E: Copy>(
       loop {
         // The wait is only canceled once another core has failed.
         :ok(:piece(number, spare)) = has_job.wait_for_item(() => Printing.next_job()) else break
-        var output = spare
         read_piece(file, number, edit piece)
-        classifier.label(piece.borrow(), edit space, edit output)
-        var due = Printing.hand_in(number, output)
+        batch = Batch.new(classifier, piece.borrow(), edit space, spare)
+        var due = Printing.hand_in(number, batch)
         while due.take() is some(ready) {
-          print(ready.bytes())
-          due = Printing.after_printing(ready)
+          due = Printing.after_printing(ready.print(classifier, print))
         }
       }
     })

@@ -81,16 +81,17 @@ test "a keyword gets its token wherever a file is cut, and a word that ends like
   expect lines_of(classifier, text) == "{lines}keyword\tif\tT_1\n".bytes
 }
 
-test "a very long token makes the pieces small, so that their lines fit in memory" {
+test "a piece whose tokens fill several batches has each of its lines printed once" {
   long = "T".repeat(1 << 20)
   reserved = search.build(["a"], 0).with_tokens(tokens.parse_list("a {long}"))
   classifier = Classifier.new(reserved else panic("it has a token"))
-  Fs.files["text"] = "a ".repeat(1000).bytes
-  expect input.open("text", classifier, 1 << 16) is :large_file(file) and file.piece_size == 128
-
-  Stdin.after(1s, "bb ".repeat(1000) + "a")
-  expect lines_of(classifier, input.open(none, classifier, 1 << 16))
-    == ("other\tbb\n".repeat(1000) + "keyword\ta\t{long}\n").bytes
+  repeats = each(8, 9, 40)
+  text = "bb ".repeat(1000) + "bb a ".repeat(repeats).trim()
+  Fs.files["text"] = text.bytes
+  Stdin.after(1s, text)
+  lines = "other\tbb\n".repeat(1000) + "other\tbb\nkeyword\ta\t{long}\n".repeat(repeats)
+  expect lines_of(classifier, input.open("text", classifier, 100)) == lines.bytes
+  expect lines_of(classifier, input.open(none, classifier, 100)) == lines.bytes
 }
 
 fn arrive_slowly() {
