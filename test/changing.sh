@@ -60,3 +60,12 @@ for cores in 1 4; do
     expect_shortened 'standard input'
   done
 done
+
+# A script has read a heading, so the text starts in the middle of its file.
+{ echo heading; repeat_line if; } > text
+meanwhile '{ read heading; "$PROGRAM" classify table; } < text' ': > text'
+expect_shortened 'standard input'
+
+{ echo heading; repeat_line if; } > text
+(ulimit -f 100000; { read heading; "$PROGRAM" classify table; } < text >> text)
+{ echo heading; repeat_line if; repeat_line "$(printf 'keyword\tif\t1')"; } | cmp - text
