@@ -9,7 +9,7 @@ repeat_line() { yes "$1" | head -n 1000000; }
 # messages in err and its exit code in code.
 meanwhile() {
   { status=0; eval "$1" 2> err || status=$?; echo $status > code; } \
-    | { dd bs=1 count=1 2> /dev/null; sleep 0.2; eval "$2"; cat; } > out
+    | { dd bs=1 count=1 2> /dev/null; sleep 0.1; eval "$2"; cat; } > out
 }
 
 expect_code() {
@@ -69,3 +69,48 @@ expect_shortened 'standard input'
 { echo heading; repeat_line if; } > text
 (ulimit -f 100000; { read heading; "$PROGRAM" classify table; } < text >> text)
 { echo heading; repeat_line if; repeat_line "$(printf 'keyword\tif\t1')"; } | cmp - text
+
+# However a file comes to be on standard input, it's read from where it's at to where it ended.
+# `skip` moves on by that many lines.
+skip() { dd bs=3 skip="$1" count=0 2> /dev/null; }
+
+for redirect in '<' '<>'; do
+  for lines in 150000 1000000; do
+    for skipped in 0 1 30000; do
+      command="{ skip $skipped; \"\$PROGRAM\" classify table; } $redirect text"
+      echo "$command, of $lines lines"
+      repeat_line "$(printf 'keyword\tif\t1')" | head -n $((lines - skipped)) > expected
+
+      for change in : 'echo do >> text' 'rm text'; do
+        repeat_line if | head -n $lines > text
+        meanwhile "$command" "$change"
+        expect_code 0
+        cmp out expected
+      done
+
+      for change in ': > text' 'truncate -s -1 text'; do
+        repeat_line if | head -n $lines > text
+        meanwhile "$command" "$change"
+        expect_shortened 'standard input'
+      done
+    done
+  done
+done
+
+# What's left may be nothing, or start with a byte-order mark, and it's all used up.
+printf 'if\n\357\273\277do' > text
+{ skip 1; "$PROGRAM" classify table --count; "$PROGRAM" classify table; cat; } < text > out
+printf '1\tdo\n1 keyword and 0 other words\n' | diff - out
+
+# What's added meanwhile is left for the next command.
+repeat_line if > text
+meanwhile '{ skip 1; "$PROGRAM" classify table; cat > left; } < text' 'echo do >> text'
+echo do | diff - left
+
+# These files don't have the sizes that they report.
+for file in /proc/version /sys/devices/system/cpu/online; do
+  test -r $file || continue
+  tail -c +2 $file | "$PROGRAM" classify table > expected
+  { dd bs=1 count=1 > /dev/null 2>&1; "$PROGRAM" classify table; } < $file > out
+  cmp out expected
+done
