@@ -29,7 +29,7 @@
 - If the table goes to standard output, as with `-o /dev/stdout`, the explanation goes to standard error.
 - A build that runs out of effort leaves any older table as it was.
 - `explain` lines up the sums of the keywords that are up to 40 columns wide. A wider one's sum just follows it. Tokens have a column between the two, with the same limit.
-- A byte-order mark at the start of a text is skipped. A text doesn't have to be UTF-8.
+- A byte-order mark at the start of a text is skipped, even if that's partway through a file on standard input. A text doesn't have to be UTF-8.
 - `--count` leaves out the keywords that don't occur, and lists the commonest first, with ties in byte order.
-- A text file is read as far as it went when it was opened. If it becomes shorter meanwhile, that's an error, which says so. The output then ends with a whole line, or partway through a word that's already too long to be a keyword.
+- What's added to a file on standard input during `classify` is left unread, for the script's next command.
 - The labels come out while a text is still arriving.

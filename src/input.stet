@@ -2,6 +2,7 @@
 
 import io
 import ./classify { Classifier }
+import ./source { Shortened, Source }
 import ./words { Alphabet, Cutter, OwnedPiece, Piece }
 
 const byte_order_mark = "\u{FEFF}"
@@ -13,9 +14,6 @@ pub const few_pieces = 8
 
 pub type Input = large_file(LargeFile) | stream(Stream)
 
-// A file ended before the size that it had when it was opened.
-pub data Shortened { name: Text }
-
 // Opens standard input if there's no path.
 pub fn open(path: Path?, classifier: Classifier, piece_size: PieceSize) -> Input {
   claim if succeeds and result is :large_file(large) {
@@ -23,12 +21,12 @@ pub fn open(path: Path?, classifier: Classifier, piece_size: PieceSize) -> Input
   }
 
   opened = if path is some(named) { some(io.open(named)) } else { io.open_stdin() }
-  file = take opened else return :stream(Stream.new(io.stdin(), classifier))
+  file = take opened else return :stream(Stream.new(source.standard_input(), classifier))
   stat = file.stat()
   if stat.kind is :file and stat.size > few_pieces * piece_size {
     :large_file(LargeFile.new(file, stat.size, classifier, piece_size))
   } else {
-    :stream(Stream.new(file.into_reader(), classifier))
+    :stream(Stream.new(:reader(file.into_reader()), classifier))
   }
 }
 
@@ -155,32 +153,24 @@ fn Seams.share_one(edit self, number: Size, edit seam: [u8]) {
 }
 
 // A text that's read in order.
-pub type Stream { reader: io.Reader, cutter: Cutter, has_ended: Bool = false }
+pub type Stream {
+  from: Source,
+  first: List<u8>?,  // what was read in looking for a byte-order mark, until it's passed on
+  cutter: Cutter,
+  has_ended: Bool = false,
+}
 
-fn Stream.new(take reader: io.Reader, classifier: Classifier) -> Stream {
-  mark = byte_order_mark
-  if fill(edit reader, 1) > 0 and reader.buffered()[0] == mark[0] {
-    _ = fill(edit reader, mark.size)
-    if reader.buffered().starts_with(mark) { reader.skip(mark.size) }
-  }
-
-  Stream { reader, cutter: classifier.cutter() }
+fn Stream.new(take from: Source, classifier: Classifier) -> Stream {
+  mark = byte_order_mark.bytes
+  var first = List<u8>()
+  while first.size < mark.size and mark.starts_with(first) { first.append(from.next() else break) }
+  Stream { from, first: copy (first.strip_prefix(mark) else first), cutter: classifier.cutter() }
 }
 
 // Waits for more of the text, and returns none after its end.
 pub fn Stream.next(edit self) -> OwnedPiece? {
   if @has_ended { return none }
-  if fill(edit @reader, 1) == 0 {
-    @has_ended = true
-    return @cutter.finish()
-  }
-
-  piece = @cutter.feed(@reader.buffered())
-  @reader.skip(@reader.buffered().size)
-  piece
-}
-
-// A reader says that it's busy if its file has become shorter.
-fn fill(edit reader: io.Reader, size: Size) -> Int {
-  reader.fill(size) catch io.Error { reason: :busy, .. } { fail Shortened { name: reader.name } }
+  if (@first.take() else @from.next()) is some(arrived) { return @cutter.feed(arrived) }
+  @has_ended = true
+  @cutter.finish()
 }

@@ -8,6 +8,7 @@ import ./explain
 import ./input
 import ./keywords { Keyword }
 import ./search
+import ./source { Shortened }
 import ./spread
 import ./table { Table }
 import ./table_file
@@ -247,7 +248,7 @@ fn classify_text(classifier: Classifier, options: Classify) {
   } catch e {
     fail match e {
       io.Error(cause) => unreadable(cause)
-      input.Shortened(cause) => shortened(cause.name)
+      Shortened(cause) => shortened(cause.name)
       Failure(failure) => failure
     }
   }

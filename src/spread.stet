@@ -4,8 +4,9 @@ import cores
 import io
 import tasks
 import ./classify { Classifier, Counts, Workspace }
-import ./input { Input, LargeFile, Seams, Shortened, Stream }
+import ./input { Input, LargeFile, Seams, Stream }
 import ./lines { Lines }
+import ./source { Shortened }
 import ./words { OwnedPiece, Piece }
 
 // Passes the text's lines to `print`, in order.
