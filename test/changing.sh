@@ -114,3 +114,19 @@ for file in /proc/version /sys/devices/system/cpu/online; do
   { dd bs=1 count=1 > /dev/null 2>&1; "$PROGRAM" classify table; } < $file > out
   cmp out expected
 done
+
+# A text's end is where it was when classify began, even if the table is slow to load.
+mkfifo slow_table
+for command in '"$PROGRAM" classify slow_table text' \
+  '{ skip 1; "$PROGRAM" classify slow_table; } < text'; do
+  echo "$command"
+  printf '  \nif\n' > text
+  { echo do >> text; cat table; } > slow_table &
+  eval "$command" > out
+  printf 'keyword\tif\t1\n' | diff - out
+
+  { : > text; cat table; } > slow_table &
+  meanwhile "$command" :
+  expect_code 2
+  grep -q 'became shorter' err
+done
