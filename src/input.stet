@@ -12,21 +12,36 @@ pub type PieceSize = Size where it > 0
 // A text of no more than this many pieces isn't worth starting other cores for.
 pub const few_pieces = 8
 
-pub type Input = large_file(LargeFile) | stream(Stream)
+// A text whose end, if it's a file, has been fixed. It needs no table yet.
+pub type Opened = large_file(file: io.File, size: Size, piece_size: PieceSize) | in_order(Source)
 
 // Opens standard input if there's no path.
-pub fn open(path: Path?, classifier: Classifier, piece_size: PieceSize) -> Input {
-  claim if succeeds and result is :large_file(large) {
-    large.is_for(classifier) and any io.File.stat(_) returned found { large.size == found.size }
+pub fn open(path: Path?, piece_size: PieceSize) -> Opened {
+  claim if succeeds and result is :large_file(_, size, _) {
+    any io.File.stat(_) returned found { size == found.size }
   }
 
   opened = if path is some(named) { some(io.open(named)) } else { io.open_stdin() }
-  file = take opened else return :stream(Stream.new(source.standard_input(), classifier))
+  file = take opened else return :in_order(source.standard_input())
   stat = file.stat()
   if stat.kind is :file and stat.size > few_pieces * piece_size {
-    :large_file(LargeFile.new(file, stat.size, classifier, piece_size))
+    :large_file(file, stat.size, piece_size)
   } else {
-    :stream(Stream.new(:reader(file.into_reader()), classifier))
+    :in_order(:reader(file.into_reader()))
+  }
+}
+
+pub type Input = large_file(LargeFile) | stream(Stream)
+
+pub fn Input.new(take text: Opened, classifier: Classifier) -> Input {
+  claim if succeeds and result is :large_file(large) {
+    large.is_for(classifier) and old text is :large_file(_, size, _) and large.size == size
+  }
+
+  match take text {
+    :large_file(file, size, piece_size) =>
+      :large_file(LargeFile.new(file, size, classifier, piece_size))
+    :in_order(from) => :stream(Stream.new(from, classifier))
   }
 }
 

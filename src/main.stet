@@ -237,9 +237,16 @@ fn out_of_effort_message(unseparated: search.Unseparated) -> Text {
   message
 }
 
-fn classify_text(classifier: Classifier, options: Classify) {
+fn classify_text(saved_file: cli.File, options: Classify) {
+  // The text may change while a large table loads, so it's opened first.
+  opened = input.open(options.text?.path(), piece_size) catch e {
+    _ = read_table(saved_file)  // If both are at fault, the table is the one that's named.
+    fail unreadable(e)
+  }
+
+  classifier = Classifier.new(read_table(saved_file))
   {
-    text = input.open(options.text?.path(), classifier, piece_size)
+    text = input.Input.new(opened, classifier)
     if options.count {
       print(spread.count(classifier, text).report(classifier))
     } else {
@@ -271,7 +278,7 @@ fn run(command: Command) {
       saved = read_table(file)
       print("{explain.summary(saved)}\n{explain.sums(saved)}")
     }
-    :classify(file, options) => classify_text(Classifier.new(read_table(file)), options)
+    :classify(file, options) => classify_text(file, options)
     :emit(file, options) => emit(file, options)
   }
 }

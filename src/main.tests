@@ -106,6 +106,7 @@ test "a damaged table is refused" with scenarios {
     expect run_command("explain table")
       == refusal(2, "table: the table is damaged: its checksum is wrong")
     expect run_command("classify table", input: "fur") == run_command("explain table")
+    expect run_command("classify table gone") == run_command("explain table")
     expect run_command("explain words").stderr
       .starts_with("kwtable: words: it isn't a keyword table")
   })
