@@ -61,5 +61,12 @@ expect_exit 2 sh -c '"$PROGRAM" emit table -o /dev/stdout >> table'
 expect_text err 'is the table'
 cmp table again
 
+# A descriptor that's open on a file is refused, since writing to its name would empty the file.
+echo older > older
+cp older all.c
+expect_exit 3 "$PROGRAM" emit table -o /dev/fd/3 3>> all.c
+expect_text err "/dev/fd/3: it's a descriptor"
+cmp older all.c
+
 expect_exit 0 "$PROGRAM" --help
 expect_text out usage
