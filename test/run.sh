@@ -68,5 +68,31 @@ expect_exit 3 "$PROGRAM" emit table -o /dev/fd/3 3>> all.c
 expect_text err "/dev/fd/3: it's a descriptor"
 cmp older all.c
 
+# However it's named or opened, its file keeps what it held. Only the standard streams are added to.
+ln -s /dev/fd/3 to_descriptor
+for command in 'build words' 'emit table'; do
+  "$PROGRAM" $command -o plain > out
+  for target in '/dev/fd/3 3>>' '/dev/fd/3 3<>' '/dev/fd/3 3<' '/dev/fd/9 9>>' '//dev/./fd/3 3>>' \
+    '/proc/self/fd/3 3>>' 'to_descriptor 3>>' '/dev/stdin <' '/dev/fd/0 0>>'; do
+    for held in older /dev/null; do
+      cat $held > all.c
+      expect_exit 3 sh -c "\"\$PROGRAM\" $command -o $target all.c"
+      cmp $held all.c
+    done
+  done
+
+  for target in '/dev/stdout >>' '/dev/fd/1 >>' '/dev/stderr 2>>' '/dev/fd/2 2>>'; do
+    cp older all.c
+    expect_exit 0 sh -c "\"\$PROGRAM\" $command -o $target all.c"
+    cat older plain | cmp - all.c
+  done
+
+  # A device isn't a file, and an ordinary link still leads to one that's replaced.
+  expect_exit 0 "$PROGRAM" $command -o /dev/fd/3 3> /dev/null
+  ln -sf all.c to_file
+  expect_exit 0 "$PROGRAM" $command -o to_file 3>> all.c
+  cmp plain all.c
+done
+
 expect_exit 0 "$PROGRAM" --help
 expect_text out usage
