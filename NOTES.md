@@ -15,6 +15,7 @@
 9. `emit` never harms the table, and never leaves half a file.
 10. With `--case-variants`, a table's keywords are just the listed ones and three spellings of each: its ASCII letters all small, all capitals, or the first a capital and the rest small. With `--tokens`, each spelling has the token of the keyword that it came from.
 11. Each line of `classify` has the label and the token of the word that it shows, even while the text changes.
+12. Adding to a file never loses what it held.
 
 ## Other rules
 - A list is UTF-8. Blank lines, the space around a keyword and repeats are ignored, and there are no comments, since `#define` can be a keyword.

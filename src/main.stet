@@ -1,6 +1,7 @@
 // The command line. This is the only module that writes anything.
 
 import cli
+import file_details
 import io
 import ./c_source
 import ./classify { Classifier }
@@ -163,6 +164,7 @@ fn read_table(file: cli.File) -> Table {
 }
 
 fn standard_output() -> Path { "/dev/stdout" }
+fn standard_error() -> Path { "/dev/stderr" }
 
 fn print(output: [u8]) {
   io.with_stdout(add => add(output)) catch e {
@@ -221,7 +223,25 @@ fn emit(saved_file: cli.File, options: Emit) {
 }
 
 fn save(path: Path, contents: [u8]) {
-  io.save(path, contents) catch e { fail Failure { exit: :write_failed, message: e.unquoted() } }
+  {
+    if is_descriptor_of_file(path) {
+      message = "{path.display()}: it's a descriptor that's open on a file, so name the file or use /dev/stdout"
+      fail Failure { exit: :write_failed, message }
+    }
+
+    io.save(path, contents)
+  } catch io.Error(e) {
+    fail Failure { exit: :write_failed, message: e.unquoted() }
+  }
+}
+
+// A save writes through standard output and standard error, but would open any other descriptor's
+// file again and empty it. A descriptor is a link that a save doesn't resolve to a file's own name.
+fn is_descriptor_of_file(path: Path) -> Bool {
+  io.stat(path)?.kind is :file
+    and io.stat_no_follow(file_details.resolve_link(path))?.kind is :link
+    and not is_same_file(path, standard_output())
+    and not is_same_file(path, standard_error())
 }
 
 fn is_same_file(first: Path, second: Path) -> Bool {
