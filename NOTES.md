@@ -1,7 +1,7 @@
 # Notes
 
 ## Open questions about the spec
-- **Keywords that differ only in case, and have different tokens.** With `--tokens --case-variants`, the lines `null T_NULL` and `NULL T_MACRO` give `null`, `NULL` and `Null` two tokens each. Here the list is refused, as it is for any keyword with two tokens, so rule 8 holds. The alternative is for each listed keyword to keep its own token, but then some rule has to choose one for `Null`, or leave it out.
+None.
 
 ## Rules that must always hold
 1. Every keyword has a slot of its own, which is its length plus the numbers of its characters at the chosen positions.
