@@ -195,6 +195,62 @@ test "classify ends each keyword's line with its token, and --count is as withou
   })
 }
 
+test "a word that's spliced from two keywords is neither" with scenarios {
+  summary = """
+    2 keywords in 4 slots
+
+    By length alone, "do" and "if" look alike.
+    So a word's slot is its length plus the numbers of these characters, if it has them:
+      the first  without it, "do" and "if" look alike
+
+    The numbers, with 0 for any other character:
+      d=0  i=1
+
+    """
+  lines = """
+    keyword\tif\t1
+    other\tio
+    keyword\tdo\t2
+    other\tdf
+    other\tife
+    other\ti
+    keyword\tdo\t2
+
+    """
+  with_tool(() => {
+    write_file("list", "if 1\ndo 2\n")
+    write_file("text", "if io do df\nife i do")
+    expect run_command("build list -o table --tokens") == CommandResult { stdout: summary }
+    expect run_command("classify table text") == CommandResult { stdout: lines }
+    expect run_command("classify table --count", input: "if\nio\ndo\nif\ni")
+      == CommandResult { stdout: "2\tif\n1\tdo\n3 keywords and 2 other words\n" }
+  })
+}
+
+test "a long token and a long keyword are printed whole" with scenarios {
+  (token, keyword) = ("T".repeat(300), "k".repeat(2000))
+  summary = """
+    2 keywords in 2,001 slots
+
+    A word's slot is just its length, since that tells every keyword apart.
+
+    """
+  lines = """
+    keyword\ta\t{token}
+    keyword\t{keyword}\t1
+    other\t{keyword}k
+    other\tb
+    keyword\ta\t{token}
+
+    """
+  with_tool(() => {
+    write_file("list", "a {token}\n{keyword} 1\n")
+    write_file("text", "a {keyword} {keyword}k b a\n")
+    expect run_command("build list -o table --tokens") == CommandResult { stdout: summary }
+    expect run_command("classify table text") == CommandResult { stdout: lines }
+  })
+}
+
 test "tokens change nothing else about a build, and nor does the order of their lines" (
   first: Spelling,
   rest: Spellings,
@@ -371,6 +427,7 @@ test "build --case-variants names the lines of the list as it was written" with 
   (option, list, message) = each(
     (" --tokens", "if 1\nelse 2\nwhile\n", "line 3 has no token after its keyword"),
     (" --tokens", "if 1\nnull 2\n\nNULL 3\n", "line 2 and line 4 give NULL different tokens"),
+    (" --tokens", "null T_NULL\nNULL T_MACRO\n", "line 1 and line 2 give NULL different tokens"),
     ("", "if\nelse\nend if\n", "line 3 has a space or a control character inside its keyword"),
   )
   with_tool(() => {

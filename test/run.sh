@@ -51,6 +51,8 @@ expect_text err '4 keywords in'
 expect_exit 0 "$PROGRAM" emit table -o lookup.c
 "$PROGRAM" emit table -o /dev/stdout | cmp - lookup.c
 expect_exit 3 "$PROGRAM" emit table -o /dev/full
+expect_exit 3 "$PROGRAM" emit table -o /dev/fd/777
+expect_text err /dev/fd/777
 
 ln -s table soft
 ln table hard
