@@ -123,6 +123,7 @@ pub fn LargeFile.cut(self, number: Size, stretch: [u8]) -> Piece {
     if first < whole.size and whole.last() == '\n' and stretch == @stretch_of(whole, number) {
       first + result.start == @start_in(whole, number)
         and first + result.end == @start_in(whole, number + 1)
+        and (first + @piece_size < whole.size or first + result.end == whole.size)
         and result.is_cut_from(whole, first, @seam_size)
         and result.has_enough(@alphabet, longest)
         and (number == 0 or result.has_enough_before(@alphabet, longest))
@@ -135,6 +136,8 @@ pub fn LargeFile.cut(self, number: Size, stretch: [u8]) -> Piece {
 }
 
 fn LargeFile.cut_in_seam(self, text: [u8], at: Size) -> Size {
+  proved require at <= text.size
+
   at + cut_in(text[at..].first_items(@seam_size), @alphabet)
 }
 
