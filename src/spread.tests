@@ -165,6 +165,22 @@ test "a word that's rewritten between two pieces isn't taken for a keyword" {
   }
 }
 
+test "a word keeps its label and its end if a long one comes or goes between two pieces" {
+  classifier = classifier_for(["if"])
+  (gaps, word) = (" ".repeat(120), "i".repeat(120))
+  (before, after) = each((gaps, word), (word, gaps))
+  Fs.files["text"] = before.bytes
+  with Printer = Printed {} {
+    label(classifier, open("text", classifier, 4), bytes => {
+      Printer.print(bytes)
+      overwrite(after)
+    })
+
+    size = Printer.printed().count(byte => byte == 'i')
+    expect Printer.printed() == "other\t{"i".repeat(size)}\n".bytes
+  }
+}
+
 // Words that can be spliced into each other, and into keywords.
 table Part | written: Str {
   short    | "if "
