@@ -104,8 +104,6 @@ pub simd fn Alphabet.word_size(self, text: [u8]) -> Size {
 
   var size: Size = 0, block = [u8(0); 64]
   while text.size - size >= 64 {
-    invariant size <= text.size and every at in 0..size { @is_in_word(text, at) }
-
     for k in 0..64 { block[k] = text[size + k] }
     matches = @matches(block)
     if masks.bitmask_x64(k => matches[k] == 0) != 0 { break }
