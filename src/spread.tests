@@ -247,7 +247,7 @@ test "a text that's emptied doesn't leave half a keyword's line" {
   }
 }
 
-test "if a text is cut short, no line is lost unnoticed, and only a long word's is unfinished" (
+test "wherever a text is cut short, it fails, and only a long word's line is unfinished" (
   version: Version,
   piece_size: PieceSize,
   kept_percent: u8,
@@ -260,20 +260,16 @@ test "if a text is cut short, no line is lost unnoticed, and only a long word's 
   whole = lines_of(classifier, open("text", classifier, own_size))
   simulate(only: [], () => {
     with Printer = Printed {} {
-      label(classifier, open("text", classifier, own_size), bytes => {
+      expect label(classifier, open("text", classifier, own_size), bytes => {
         Printer.print(bytes)
         io.open_to_write("text").resize(size * (kept_percent % 100) / 100)
-      }) catch Shortened { name: "text" } {
-        output = Printer.printed()
-        unfinished = output[(output.find_last('\n') else -1) + 1..]
-        expect whole.starts_with(output)
-        expect unfinished.is_empty()
-          or (unfinished.strip_prefix("other\t") is some(word) and word.size > "while".size)
-        return
-      }
+      }) fails Shortened { name: "text" }
 
-      // All of the text had been read by then.
-      expect Printer.printed() == whole
+      output = Printer.printed()
+      unfinished = output[(output.find_last('\n') else -1) + 1..]
+      expect whole.starts_with(output)
+      expect unfinished.is_empty()
+        or (unfinished.strip_prefix("other\t") is some(word) and word.size > "while".size)
     }
   })
 }
