@@ -531,3 +531,92 @@ test "two commands at once act as if one ran after the other" (
     check_concurrent(first.arguments, second.arguments)
   })
 }
+
+// The checksum is right for these tokens.
+const mixed_table = `{"positions":[{"offset":1,"weight":1},{"offset":-2,"weight":2}],"numbers":{"b":1},"slots":[null,"c","aa","ab","ba"],"tokens":{"c":"0","aa":"T_PAIR","ab":"T_MIXED","ba":"T_MIXED"},"checksum":2844196325}`
+
+test "explain shows a table's weights and tokens together" with scenarios {
+  explanation = """
+    4 keywords in 5 slots
+
+    By length alone, 3 keywords look alike, such as "aa" and "ab".
+    So a word's slot is its length plus the numbers of these characters, if it has them:
+      the 2nd                      without it, "aa" and "ab" look alike
+      the 2nd from the end, twice  without it, "aa" and "ba" look alike
+
+    The numbers, with 0 for any other character:
+      a=0  b=1
+
+    Slot  Keyword  Token    Sum
+       1  c        0        1
+       2  aa       T_PAIR   2 + 0 (a) + 2*0 (a)
+       3  ab       T_MIXED  2 + 1 (b) + 2*0 (a)
+       4  ba       T_MIXED  2 + 0 (a) + 2*1 (b)
+
+    """
+  with_tool(() => {
+    write_file("table", mixed_table)
+    expect run_command("explain table") == CommandResult { stdout: explanation }
+  })
+}
+
+test "classify uses a table's weights and tokens, and skips only the first byte-order mark"
+    with scenarios {
+  lines = """
+    keyword\tab\tT_MIXED
+    other\tbb
+    other\tzb
+    other\t\u{FEFF}c
+    keyword\tba\tT_MIXED
+    keyword\tc\t0
+
+    """
+  with_tool(() => {
+    write_file("table", mixed_table)
+    expect run_command("classify table -", input: "\u{FEFF}ab,bb\r\nzb \u{FEFF}c ba\tc")
+      == CommandResult { stdout: lines }
+  })
+}
+
+test "emit writes no file if its name is a token" with scenarios {
+  with_tool(() => {
+    write_file("table", mixed_table)
+    expect run_command("emit table -o lookup.inc --name T_PAIR")
+      == refusal(2, "T_PAIR is one of the table's tokens, so choose another --name")
+    expect read_file("lookup.inc") is none
+  })
+}
+
+test "a damaged token is named ahead of a missing text" with scenarios {
+  with_tool(() => {
+    write_file("table", mixed_table.replace("T_PAIR", "T_PEAR"))
+    expect run_command("classify table gone")
+      == refusal(2, "table: the table is damaged: its checksum is wrong")
+  })
+}
+
+test "with no effort at all, there's no table to explain" with scenarios {
+  with_tool(() => {
+    write_file("list", "while\nint\nif\nfor\ndo\n")
+    built = run_command("build list -o table --effort 0")
+    expect built.exit_code == 1 and built.stdout == ""
+    expect built.stderr.ends_with("separated:\n  do if\n  for int\n")
+    expect run_command("explain table") == refusal(2, "table: no such file or folder")
+  })
+}
+
+test "a padded list's punctuation becomes part of a text's words" with scenarios {
+  summary = """
+    3 keywords in 10 slots
+
+    A word's slot is just its length, since that tells every keyword apart.
+
+    """
+  lines = "keyword\t#if\nkeyword\ta\nother\ta-b\nkeyword\tfont-size\nother\tfont-sizes\nother\tif\n"
+  with_tool(() => {
+    write_file("list", "\u{FEFF}font-size\r\n\r\n  #if\u{A0}\r\na\r\n#if")
+    expect run_command("build list -o table") == CommandResult { stdout: summary }
+    expect run_command("classify table", input: "#if(a) a-b font-size:font-sizes if\n")
+      == CommandResult { stdout: lines }
+  })
+}
