@@ -6,10 +6,9 @@ import io
 import ./c_source
 import ./classify { Classifier }
 import ./explain
-import ./input
+import ./input { Shortened }
 import ./keywords { Keyword }
 import ./search
-import ./source { Shortened }
 import ./spread
 import ./table { Table }
 import ./table_file
@@ -22,8 +21,8 @@ claim before io.save(path, file, _) {
   (any cli.read<Command>(_, _, _, _, _) returned :build(list_file, options) {
     path == options.out.path()
       and io.is_same_file(list_file.path(), path) returned false
-      and (any read_whole(from) returned source {
-        from.path() == list_file.path()
+      and (any input.read_whole(from) returned source {
+        from == list_file.path()
           and if options.tokens {
             is_table_with_tokens_for(file, source, options)
           } else {
@@ -34,8 +33,8 @@ claim before io.save(path, file, _) {
     or (any cli.read<Command>(_, _, _, _, _) returned :emit(saved_file, options) {
       path == options.out.path()
         and io.is_same_file(saved_file.path(), path) returned false
-        and (any read_whole(from) returned source {
-          from.path() == saved_file.path() and is_lookup_for(file, source, options.name)
+        and (any input.read_whole(from) returned source {
+          from == saved_file.path() and is_lookup_for(file, source, options.name)
         })
     })
 }
@@ -116,9 +115,6 @@ table Exit      | code: u8 {
   write_failed  | 3
 }
 
-// A piece of a file and its lines fit in a core's own cache.
-const piece_size = 64 * 1024
-
 data Failure { exit: Exit, message: Text }
 
 fn unreadable(cause: io.Error) -> Failure {
@@ -130,13 +126,11 @@ fn shortened(name: Str) -> Failure {
 }
 
 fn read_whole(file: cli.File) -> List<u8> {
-  claim before io.reader(path) { path == file.path() }
-  claim if succeeds {
-    any io.Reader.read_all(_, _) returned contents { contents == result }
-  }
-
-  io.reader(file.path()).read_all() catch e {
-    fail if e.reason is :busy { shortened(e.path) } else { unreadable(e) }
+  input.read_whole(file.path()) catch e {
+    fail match e {
+      io.Error(cause) => unreadable(cause)
+      Shortened(cause) => shortened(cause.name)
+    }
   }
 }
 
@@ -259,14 +253,13 @@ fn out_of_effort_message(unseparated: search.Unseparated) -> Text {
 
 fn classify_text(saved_file: cli.File, options: Classify) {
   // The text may change while a large table loads, so it's opened first.
-  opened = input.open(options.text?.path(), piece_size) catch e {
+  text = input.open(options.text?.path()) catch e {
     _ = read_table(saved_file)  // If both are at fault, the table is the one that's named.
     fail unreadable(e)
   }
 
   classifier = Classifier.new(read_table(saved_file))
   {
-    text = input.Input.new(opened, classifier)
     if options.count {
       print(spread.count(classifier, text).report(classifier))
     } else {

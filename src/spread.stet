@@ -4,9 +4,8 @@ import cores
 import io
 import tasks
 import ./classify { Classifier, Counts, Workspace }
-import ./input { Input, LargeFile, Seams, Stream }
+import ./input { Input, LargeFile, Layout, Pieces, Seams, Sharing, Shortened }
 import ./lines { Lines }
-import ./source { Shortened }
 import ./words { OwnedPiece, Piece }
 
 // Passes the text's lines to `print`, in order.
@@ -19,7 +18,7 @@ pub fn label<E: Copy>(
     :large_file(file) => label_file(classifier, file, print)
     :stream(stream) => {
       _ = fold_stream(
-        stream,
+        Pieces.new(stream, classifier),
         0,
         piece => {
           var space = Workspace.new()
@@ -70,7 +69,7 @@ pub fn count(classifier: Classifier, take text: Input) -> Counts {
   match take text {
     :large_file(file) => count_file(classifier, file)
     :stream(stream) => fold_stream(
-      stream,
+      Pieces.new(stream, classifier),
       Counts.new(classifier),
       piece => {
         var space = Workspace.new(), counts = Counts.new(classifier)
@@ -84,17 +83,17 @@ pub fn count(classifier: Classifier, take text: Input) -> Counts {
 
 // Starts other cores only once the stream has turned out to be long.
 inline fn fold_stream<S: Owned, R: Copy + Owned, E: Copy>(
-  take stream: Stream,
+  take pieces: Pieces,
   take total: S,
   work: concurrent fn(Piece) -> R,
   add: concurrent fn(edit S, take R) fails E | io.Error | Shortened,
 ) -> S {
   for _ in 0..input.few_pieces {
-    piece = stream.next() else return total
+    piece = pieces.next() else return total
     add(edit total, work(piece.borrow()))
   }
 
-  cores.fold_stream(stream, Stream.next, :in_order, total, piece => work(piece.borrow()), add).0
+  cores.fold_stream(pieces, Pieces.next, :in_order, total, piece => work(piece.borrow()), add).0
 }
 
 // A large file isn't left to `cores.fold`, so that each core can keep its memory from piece to
@@ -107,23 +106,15 @@ fn Dealer.deal(edit self) -> Size? {
   @dealt - 1
 }
 
-locked port Pieces = Dealer { deal }
-locked port Sharing = Seams { share }
-
-// Replaces `piece`, whose memory is used again.
-fn read_piece(file: LargeFile, number: Size, edit piece: OwnedPiece) {
-  file.read(number, edit piece.text)
-  Sharing.share(number, edit piece.text)
-  Piece { start, end, .. } = file.cut(number, piece.text)
-  (piece.start, piece.end) = (start, end)
-}
+locked port Dealing = Dealer { deal }
 
 fn count_file(classifier: Classifier, file: LargeFile) -> Counts {
-  with Pieces = Dealer { piece_count: file.piece_count() }, Sharing = Seams.new(file) {
+  layout = file.lay_out(classifier)
+  with Dealing = Dealer { piece_count: layout.piece_count }, Sharing = Seams.new() {
     shares = cores.map(List.filled(cores.count(), 0), _ => {
       var space = Workspace.new(), piece = OwnedPiece {}, counts = Counts.new(classifier)
-      while Pieces.deal() is some(number) {
-        read_piece(file, number, edit piece)
+      while Dealing.deal() is some(number) {
+        file.read_piece(layout, number, edit piece)
         counts.add(classifier, piece.borrow(), edit space)
       }
 
@@ -149,10 +140,10 @@ type Job = piece(Size, Lines) | finished
 
 const has_job = tasks.Notify.new()
 
-fn Queue.new(file: LargeFile, buffer_count: Size) -> Queue {
+fn Queue.new(layout: Layout, buffer_count: Size) -> Queue {
   Queue {
-    dealer: Dealer { piece_count: file.piece_count() },
-    spares: List.filled_by(buffer_count, _ => Lines.with_room_for(file.piece_size)),
+    dealer: Dealer { piece_count: layout.piece_count },
+    spares: List.filled_by(buffer_count, _ => Lines.with_room_for(layout.piece_size)),
     early: List<Batch?>.filled(buffer_count, none),
   }
 }
@@ -187,14 +178,15 @@ fn label_file<E: Copy>(
   file: LargeFile,
   print: concurrent fn([u8]) fails E | io.Error | Shortened,
 ) {
+  layout = file.lay_out(classifier)
   core_count = cores.count()
-  with Printing = Queue.new(file, core_count + core_count / 2), Sharing = Seams.new(file) {
+  with Printing = Queue.new(layout, core_count + core_count / 2), Sharing = Seams.new() {
     cores.each(core_count, _ => {
       var space = Workspace.new(), piece = OwnedPiece {}
       loop {
         // The wait is only canceled once another core has failed.
         :ok(:piece(number, spare)) = has_job.wait_for_item(() => Printing.next_job()) else break
-        read_piece(file, number, edit piece)
+        file.read_piece(layout, number, edit piece)
         batch = Batch.new(classifier, piece.borrow(), edit space, spare)
         var due = Printing.hand_in(number, batch)
         while due.take() is some(ready) {

@@ -41,10 +41,6 @@ fn lines_of(classifier: Classifier, take text: Input) -> List<u8> {
   }
 }
 
-fn open(path: Path?, classifier: Classifier, piece_size: input.PieceSize) -> Input {
-  Input.new(input.open(path, piece_size), classifier)
-}
-
 fn classifier_for(list: [Keyword]) -> Classifier { Classifier.new(search.build(list, 0)) }
 
 test "the cores print a large file's lines in order, and count each word once" (
@@ -66,9 +62,9 @@ test "the cores print a large file's lines in order, and count each word once" (
   totals = "{found} keywords and {spelled.size - found} other words\n"
   rows = list.map(keyword => "{spelled.count(word => word == keyword)}\t{keyword}")
   simulate(only: [], () => {
-    expect open("text", classifier, piece_size) is :large_file(_)
-    expect lines_of(classifier, open("text", classifier, piece_size)) == lines.join("").bytes
-    counts = count(classifier, open("text", classifier, piece_size))
+    expect input.open("text", piece_size) is :large_file(_)
+    expect lines_of(classifier, input.open("text", piece_size)) == lines.join("").bytes
+    counts = count(classifier, input.open("text", piece_size))
     expect counts.report(classifier).ends_with(totals)
     expect counts.report(classifier).lines().map(line => copy line).sorted()
       == (rows + [totals.trim()]).sorted()
@@ -80,7 +76,7 @@ test "a keyword gets its token wherever a file is cut, and a word that ends like
   gap = " ".repeat(each(0..7))
   Fs.files["text"] = (each("", "\u{FEFF}") + gap + "else xelse if xxxxxxif;".repeat(4) + "if").bytes
   lines = "keyword\telse\t0\nother\txelse\nkeyword\tif\tT_1\nother\txxxxxxif\n".repeat(4)
-  text = open("text", classifier, each(1, 6, 7))
+  text = input.open("text", each(1, 6, 7))
   expect text is :large_file(_)
   expect lines_of(classifier, text) == "{lines}keyword\tif\tT_1\n".bytes
 }
@@ -94,8 +90,8 @@ test "a piece whose tokens fill several batches has each of its lines printed on
   Fs.files["text"] = text.bytes
   Stdin.after(1s, text)
   lines = "other\tbb\n".repeat(1000) + "other\tbb\nkeyword\ta\t{long}\n".repeat(repeats)
-  expect lines_of(classifier, open("text", classifier, 100)) == lines.bytes
-  expect lines_of(classifier, open(none, classifier, 100)) == lines.bytes
+  expect lines_of(classifier, input.open("text", 100)) == lines.bytes
+  expect lines_of(classifier, input.open(none, 100)) == lines.bytes
 }
 
 fn arrive_slowly() {
@@ -108,7 +104,7 @@ test "so they do for a long stream" {
   var lines = "other\tf\nother\t1\n"
   for second in 2..=3 * input.few_pieces { lines.add("keyword\tif\nother\t{second}\n") }
   simulate(only: [], () => {
-    expect lines_of(classifier, open(none, classifier, 4)) == "{lines}other\ti\n".bytes
+    expect lines_of(classifier, input.open(none, 4)) == "{lines}other\ti\n".bytes
   })
 }
 
@@ -116,7 +112,7 @@ test "a long stream is counted" {
   classifier = classifier_for(["if"])
   arrive_slowly()
   simulate(only: [], () => {
-    expect count(classifier, open(none, classifier, 4)).report(classifier)
+    expect count(classifier, input.open(none, 4)).report(classifier)
       == "23\tif\n23 keywords and 26 other words\n"
   })
 }
@@ -128,14 +124,14 @@ test "a byte-order mark is skipped even if it arrives in parts, but only at the 
     Stdin.after(1s * (index + 1), part)
   }
 
-  expect lines_of(classifier, open(none, classifier, 4)) == "keyword\tif\nother\t\u{FEFF}if\n".bytes
+  expect lines_of(classifier, input.open(none, 4)) == "keyword\tif\nother\t\u{FEFF}if\n".bytes
 }
 
 test "a file that becomes shorter fails, and one that grows is read as far as it went" {
   classifier = classifier_for(["if"])
   Fs.files["text"] = "if ".repeat(20).bytes
-  (first, second) = (open("text", classifier, 4), open("text", classifier, 4))
-  third = open("text", classifier, 4)
+  (first, second) = (input.open("text", 4), input.open("text", 4))
+  third = input.open("text", 4)
   io.open_to_write("text").add("if if ")
   expect lines_of(classifier, first) == "keyword\tif\n".repeat(20).bytes
   io.open_to_write("text").resize(30)
@@ -152,7 +148,7 @@ test "a word that's rewritten between two pieces isn't taken for a keyword" {
   gap = " ".repeat(each(0..3))
   Fs.files["text"] = (gap + "if\n".repeat(100)).bytes
   with Printer = Printed {} {
-    label(classifier, open("text", classifier, 4), bytes => {
+    label(classifier, input.open("text", 4), bytes => {
       Printer.print(bytes)
       overwrite(gap + "do\n".repeat(100))
     })
@@ -171,7 +167,7 @@ test "a word keeps its label and its end if a long one comes or goes between two
   (before, after) = each((gaps, word), (word, gaps))
   Fs.files["text"] = before.bytes
   with Printer = Printed {} {
-    label(classifier, open("text", classifier, 4), bytes => {
+    label(classifier, input.open("text", 4), bytes => {
       Printer.print(bytes)
       overwrite(after)
     })
@@ -222,7 +218,7 @@ test "however a text is rewritten, each line has the label and the token of the 
   Fs.files["text"] = versions[0]
   simulate(only: [], () => {
     with Printer = Printed {} {
-      label(classifier, open("text", classifier, piece_size), bytes => {
+      label(classifier, input.open("text", piece_size), bytes => {
         Printer.print(bytes)
         overwrite(sim.one_of(versions))
       })
@@ -238,7 +234,7 @@ test "a text that's emptied doesn't leave half a keyword's line" {
   classifier = classifier_for(["if"])
   Fs.files["text"] = (" ".repeat(each(0..3)) + "if\n".repeat(100)).bytes
   with Printer = Printed {} {
-    expect label(classifier, open("text", classifier, 4), bytes => {
+    expect label(classifier, input.open("text", 4), bytes => {
       Printer.print(bytes)
       io.open_to_write("text").resize(0)
     }) fails Shortened { name: "text" }
@@ -257,10 +253,10 @@ test "wherever a text is cut short, it fails, and only a long word's line is unf
   classifier = Classifier.new(changing_table(has_tokens))
   (size, own_size) = if is_read_in_order { (5000, 1000) } else { (120, piece_size) }
   Fs.files["text"] = text_of(version, size)
-  whole = lines_of(classifier, open("text", classifier, own_size))
+  whole = lines_of(classifier, input.open("text", own_size))
   simulate(only: [], () => {
     with Printer = Printed {} {
-      expect label(classifier, open("text", classifier, own_size), bytes => {
+      expect label(classifier, input.open("text", own_size), bytes => {
         Printer.print(bytes)
         io.open_to_write("text").resize(size * (kept_percent % 100) / 100)
       }) fails Shortened { name: "text" }
@@ -296,7 +292,7 @@ fn largest_batch(token_size: Size, other_keyword_size: Size, is_file: Bool) -> S
   if is_file { Fs.files["text"] = text.bytes } else { Stdin.after(1s, text) }
   path: Path? = if is_file { some("text") } else { none }
   with Meter = Sizes {} {
-    label(classifier, open(path, classifier, 1 << 16), bytes => Meter.add(bytes.size))
+    label(classifier, input.open(path, 1 << 16), bytes => Meter.add(bytes.size))
     expect Meter.sizes().sum() == repeats * ("keyword\ta\t\n".size + token_size)
     Meter.sizes().max() else panic("something was printed")
   }

@@ -1,27 +1,44 @@
-// Where a text's bytes come from, when they're read in order.
+// A text that's read in order: a pipe, a small file, or what's left of a file on standard input.
 
-import io
+part of input
 
-// A file ended before the size that it had when it was opened.
-pub data Shortened { name: Text }
-
-pub type Source = reader(io.Reader) | rest_of_file(RestOfFile)
+pub type Stream = reader(io.Reader) | rest_of_file(RestOfFile)
 
 // For standard input that `io.open_stdin` doesn't open. That may still be a file, if it's partly
 // read or open for writing too, and a reader would take it for a pipe.
-pub fn standard_input() -> Source {
+fn standard_input() -> Stream {
   if RestOfFile.find() is some(rest) { :rest_of_file(rest) } else { :reader(io.stdin()) }
 }
 
 // Waits for more of the text, and returns none at its end.
-pub fn Source.next(edit self) -> List<u8>? {
+fn Stream.read(edit self) -> List<u8>? {
   match edit self {
-    // A reader says that it's busy if its file has become shorter.
-    :reader(reader) => reader.next() catch io.Error { reason: :busy, path, .. } {
-      fail Shortened { name: path }
-    }
+    :reader(reader) => reader.next() catch cause { fail_to_read(cause) }
     :rest_of_file(rest) => rest.next()
   }
+}
+
+// A stream's pieces, which are cut as it arrives.
+pub type Pieces {
+  from: Stream,
+  first: List<u8>?,  // what was read in looking for a byte-order mark, until it's passed on
+  cutter: Cutter,
+  has_ended: Bool = false,
+}
+
+pub fn Pieces.new(take from: Stream, classifier: Classifier) -> Pieces {
+  mark = byte_order_mark.bytes
+  var first = List<u8>()
+  while first.size < mark.size and mark.starts_with(first) { first.append(from.read() else break) }
+  Pieces { from, first: copy (first.strip_prefix(mark) else first), cutter: classifier.cutter() }
+}
+
+// Waits for more of the text, and returns none after its end.
+pub fn Pieces.next(edit self) -> OwnedPiece? {
+  if @has_ended { return none }
+  if (@first.take() else @from.read()) is some(arrived) { return @cutter.feed(arrived) }
+  @has_ended = true
+  @cutter.finish()
 }
 
 // The file that's on standard input, from where that's at to where the file ended.
