@@ -1,4 +1,4 @@
-// The two reports on a text's words: a line for each word, or a count for each keyword.
+// Looks up a text's words, and makes a line for each.
 
 import ./keywords { Keyword }
 import ./lines { Lines }
@@ -16,7 +16,7 @@ pub type Classifier {
   reserved: ProofOnly<Table>,
   pub readonly alphabet: Alphabet,
   sieve: Sieve,
-  lookup: Lookup,
+  pub readonly lookup: Lookup,
   tokens: List<Token>?,  // by each keyword's number
 }
   claim @lookup.is_for(@reserved)
@@ -60,7 +60,11 @@ pub fn Classifier.cutter(self) -> Cutter {
 }
 
 // The memory that classifying works in. It's large, so use it for many pieces.
-pub type Workspace { window: Window, candidates: Places, scratch: lookup.Scratch }
+pub type Workspace {
+  pub readonly window: Window,
+  pub readonly candidates: Places,  // the window's words that may be keywords
+  scratch: lookup.Scratch,
+}
 
 pub fn Workspace.new() -> Workspace {
   Workspace { window: Window.new(), candidates: Places.new(), scratch: lookup.Scratch.new() }
@@ -68,7 +72,7 @@ pub fn Workspace.new() -> Workspace {
 
 // The workspace has the piece's window that starts `at`. Its candidates are words of that window,
 // each listed once, and every keyword is among them.
-spec fn Classifier.has_prepared(self, piece: Piece, at: Int, space: Workspace) -> Bool {
+pub spec fn Classifier.has_prepared(self, piece: Piece, at: Int, space: Workspace) -> Bool {
   (text, size) = (piece.text, window.size_at(piece, at))
   candidates = space.candidates.all()
   space.window.holds(@alphabet, text, at, size)
@@ -93,7 +97,7 @@ spec fn Classifier.starts_keyword(self, text: [u8], at: Int) -> Bool {
 }
 
 // Loads the piece's window that starts `at`, and gets its candidates ready to be looked up.
-fn Classifier.prepare(self, piece: Piece, at: Size, edit space: Workspace) {
+pub fn Classifier.prepare(self, piece: Piece, at: Size, edit space: Workspace) {
   proved require piece.start <= at < piece.end
   claim @has_prepared(piece, at, space)
   claim never panics
@@ -113,7 +117,13 @@ fn Classifier.prepare(self, piece: Piece, at: Size, edit space: Workspace) {
 }
 
 // Looks up one of the prepared window's candidates.
-inline fn Classifier.find(self, piece: Piece, at: Size, space: Workspace, index: Size) -> Match {
+pub inline fn Classifier.find(
+  self,
+  piece: Piece,
+  at: Size,
+  space: Workspace,
+  index: Size,
+) -> Match {
   proved require @has_prepared(piece, at, space) and index < space.candidates.all().size
   spec word = @alphabet.word_at(piece.text, at + space.candidates.all()[index])
   claim @is_match_for(word, result)
@@ -341,72 +351,12 @@ simd fn Classifier.flag_keywords(
   }
 }
 
-// The keyword with this number starts at this index.
-spec fn Classifier.starts_number(self, text: [u8], at: Int, number: Int) -> Bool {
-  @alphabet.starts_word(text, at)
-    and @lookup.keywords().get(number) is some(keyword)
-    and keyword.bytes == @alphabet.word_at(text, at)
-}
-
-spec fn Classifier.occurrences(self, text: [u8], from: Int, to: Int, number: Int) -> Int {
-  range_list(from, to).count(at => @starts_number(text, at, number))
-}
-
-// Each keyword's count has grown by how often it starts in this part of the text.
-spec fn Classifier.has_counted(
-  self,
-  text: [u8],
-  from: Int,
-  to: Int,
-  before: [Int],
-  after: [Int],
-) -> Bool {
-  after.size == before.size and every number, count in after {
-    count == before[number] + @occurrences(text, from, to, number)
-  }
-}
-
-simd fn Classifier.count_keywords(
-  self,
-  piece: Piece,
-  at: Size,
-  space: Workspace,
-  edit by_number: [Int],
-) {
-  proved require @has_prepared(piece, at, space)
-  claim @has_counted(piece.text, at, at + window.size_at(piece, at), old by_number, by_number)
-
-  spec starts = space.candidates.all()
-  for index in 0..space.candidates.all().size {
-    invariant every number, count in by_number {
-      count
-        == (old by_number)[number]
-          + starts[..index].count(start => @starts_number(piece.text, at + start, number))
-    }
-
-    Match { number, is_found } = @find(piece, at, space, index)
-    by_number[number] += Int(is_found)
-  }
-
-  prove every number in 0..by_number.size {
-    starts.count(start => @starts_number(piece.text, at + start, number))
-      == @occurrences(piece.text, at, at + window.size_at(piece, at), number)
-  } by {
-    window.count_by_list(
-      starts,
-      at,
-      window.size_at(piece, at),
-      i => @starts_number(piece.text, i, number),
-    )
-  }
-}
-
 spec fn Classifier.has_enough_before(self, piece: Piece) -> Bool {
   @reserved.tokens is none or piece.has_enough_before(@alphabet, @longest_keyword())
 }
 
-// Wherever a text is cut, a piece has the lines and the counts of that part of the whole text.
-pub proof fn cutting_changes_nothing(
+// Wherever a text is cut, a piece has the lines of that part of the whole text.
+pub proof fn cutting_changes_no_line(
   classifier: Classifier,
   piece: Piece,
   whole: [u8],
@@ -422,89 +372,6 @@ pub proof fn cutting_changes_nothing(
 
   claim classifier.lines_for(piece.text, piece.start, piece.end)
     == classifier.lines_for(whole, from, to)
-  claim classifier.alphabet.word_count(piece.text, piece.start, piece.end)
-    == classifier.alphabet.word_count(whole, from, to)
-  claim every number: Int {
-    classifier.occurrences(piece.text, piece.start, piece.end, number)
-      == classifier.occurrences(whole, from, to, number)
-  }
 
   agrees_up_to(piece.end, classifier, piece, whole, offset)
-}
-
-pub type Counts {
-  by_number: List<Int>,  // for each keyword, and then a 0
-  words: Int = 0,
-}
-
-pub fn Counts.new(classifier: Classifier) -> Counts {
-  claim result.words == 0 and result.by_number.size == classifier.lookup.keywords().size + 1
-  claim every count in result.by_number { count == 0 }
-
-  Counts { by_number: List.filled(classifier.lookup.keywords().size + 1, 0) }
-}
-
-// Counts the words that start in the piece.
-pub fn Counts.add(edit self, classifier: Classifier, piece: Piece, edit space: Workspace) {
-  claim classifier.has_counted(piece.text, piece.start, piece.end, old @by_number, @by_number)
-  claim @words == old @words + classifier.alphabet.word_count(piece.text, piece.start, piece.end)
-
-  var at = piece.start
-  while at < piece.end {
-    classifier.prepare(piece, at, edit space)
-    classifier.count_keywords(piece, at, space, edit @by_number)
-    proof window.counts_its_words(space.window, classifier.alphabet, piece, at)
-    @words += space.window.word_count()
-    at += min(piece.end - at, window.max_size)
-  }
-}
-
-pub fn Counts.merge(edit self, other: Counts) {
-  claim @words == old @words + other.words and @by_number.size == old @by_number.size
-  claim every number, count in @by_number {
-    count == (old @by_number)[number] + (other.by_number.get(number) else 0)
-  }
-
-  for number, count in other.by_number { @by_number[number] += count }
-  @words += other.words
-}
-
-// Lists the keywords that were seen, with the commonest first, and then the totals.
-pub fn Counts.report(self, classifier: Classifier) -> Text {
-  var report = ""
-  for (count, keyword) in @ranking(classifier.lookup.keywords()) {
-    report.add("{count}\t{keyword}\n")
-  }
-
-  found = @by_number.sum()
-  report.add("{found.with_noun("keyword")} and {(@words - found).with_noun("other word")}\n")
-  report
-}
-
-fn Counts.ranking(self, listed: [Keyword]) -> List<(Int, Str)> {
-  claim every (count, word) in result {
-    count > 0
-      and any number, keyword in listed { keyword == word and @by_number.get(number) == count }
-  }
-
-  claim every number, keyword in listed {
-    if @by_number.get(number) is some(count) and count > 0 {
-      any row in result { row.0 == count and row.1 == keyword }
-    }
-  }
-
-  claim result.size
-    == range_list(0, listed.size).count(number => (@by_number.get(number) else 0) > 0)
-  claim every i in 1..result.size {
-    (above, below) = (result[i - 1], result[i])
-    above.0 > below.0 or (above.0 == below.0 and above.1 <= below.1)
-  }
-
-  var seen = List<(Int, Str)>()
-  for number, keyword in listed {
-    if @by_number[number] > 0 { seen.push((@by_number[number], keyword)) }
-  }
-
-  seen.sort_by(((count, keyword)) => (-count, keyword))
-  seen
 }

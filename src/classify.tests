@@ -1,4 +1,5 @@
 import sim
+import ./counts { Counts }
 import ./hash { Hash, Position }
 import ./keywords { Keyword }
 import ./samples

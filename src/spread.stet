@@ -3,7 +3,8 @@
 import cores
 import io
 import tasks
-import ./classify { Classifier, Counts, Workspace }
+import ./classify { Classifier, Workspace }
+import ./counts { Counts }
 import ./input { Input, LargeFile, Layout, Pieces, Seams, Sharing, Shortened }
 import ./lines { Lines }
 import ./words { OwnedPiece, Piece }

@@ -6,6 +6,8 @@
 import masks
 import ./keywords { Keyword, has_no_marker }
 
+part proofs/words
+
 // The characters that a word can have.
 pub type Alphabet {
   // Bit h of `ascii[l]` is set if the character 16 * h + l can be in a word. In that form, a vector

@@ -106,71 +106,13 @@ proof fn agrees_up_to(end: Int, classifier: Classifier, piece: Piece, whole: [u8
 
   claim classifier.lines_for(piece.text, piece.start, end)
     == classifier.lines_for(whole, from, offset + end)
-  claim classifier.alphabet.word_count(piece.text, piece.start, end)
-    == classifier.alphabet.word_count(whole, from, offset + end)
-  claim every number: Int {
-    classifier.occurrences(piece.text, piece.start, end, number)
-      == classifier.occurrences(whole, from, offset + end, number)
-  }
 
   if end == piece.start { return }
   agrees_up_to(end - 1, classifier, piece, whole, offset)
-  has_the_same_word(classifier.alphabet, longest, piece, whole, offset, end - 1)
+  words.has_the_same_word(classifier.alphabet, longest, piece, whole, offset, end - 1)
   if classifier.reserved.tokens is not none {
-    ends_the_same_word(classifier.alphabet, longest, piece, whole, offset, end - 1)
+    words.ends_the_same_word(classifier.alphabet, longest, piece, whole, offset, end - 1)
   }
 
   prove classifier.line_part(piece.text, end - 1) == classifier.line_part(whole, offset + end - 1)
-  prove every number: Int {
-    classifier.starts_number(piece.text, end - 1, number)
-      == classifier.starts_number(whole, offset + end - 1, number)
-  }
-}
-
-proof fn has_the_same_word(
-  alphabet: Alphabet,
-  longest: Size,
-  piece: Piece,
-  whole: [u8],
-  offset: Size,
-  at: Int,
-) {
-  spec own = alphabet.word_at(piece.text, at)
-  spec real = alphabet.word_at(whole, offset + at)
-
-  require piece.start <= at < piece.end
-  require piece.is_cut_from(whole, offset, longest + 1) and piece.has_enough(alphabet, longest)
-
-  claim if alphabet.starts_word(piece.text, at) {
-    own == real or min(own.size, real.size) > longest
-  }
-
-  size = min(own.size, real.size)
-  if size > longest or not alphabet.starts_word(piece.text, at) { return }
-}
-
-proof fn ends_the_same_word(
-  alphabet: Alphabet,
-  longest: Size,
-  piece: Piece,
-  whole: [u8],
-  offset: Size,
-  at: Int,
-) {
-  spec own_start = alphabet.start_of(piece.text, at)
-  spec real_start = alphabet.start_of(whole, offset + at)
-  spec own = alphabet.word_at(piece.text, own_start)
-  spec real = alphabet.word_at(whole, real_start)
-
-  require piece.start <= at < piece.end and piece.is_cut_from(whole, offset, longest + 1)
-  require offset == 0 or piece.has_enough_before(alphabet, longest)
-
-  claim if not alphabet.is_in_word(piece.text, at) {
-    own == real or min(own.size, real.size) > longest
-  }
-
-  if alphabet.is_in_word(piece.text, at) { return }
-  prove every i in 0..=at {
-    alphabet.is_in_word(piece.text, i) == alphabet.is_in_word(whole, offset + i)
-  }
 }
