@@ -2,6 +2,8 @@ import sim
 import ./counts { Counts }
 import ./hash { Hash, Position }
 import ./keywords { Keyword }
+import ./labels
+import ./lines { Lines }
 import ./samples
 import ./search
 import ./tokens
@@ -31,17 +33,25 @@ fn plain_lines(list: [Keyword], text: [u8], given: tokens.Tokens? = none) -> Lis
   })
 }
 
+// With tokens, this has the lines made in parts of about 100 bytes.
+fn label(classifier: Classifier, piece: Piece, edit space: Workspace, edit output: Lines) {
+  if classifier.tokens is none {
+    return labels.add_without_tokens(classifier, piece, edit space, edit output)
+  }
+
+  var rest = piece
+  while rest.start < rest.end {
+    rest.start = labels.add_with_tokens(classifier, rest, output.bytes().size + 100, edit output)
+  }
+}
+
 // Classifies the text as it would arrive in parts of this size.
 fn classify_all(reserved: Table, text: [u8], arrival_size: Size) -> (List<u8>, Counts) {
   classifier = Classifier.new(reserved)
   var cutter = classifier.cutter(), space = Workspace.new()
   var output = Lines.new(), counts = Counts.new(classifier)
   for piece in text.chunks(arrival_size).map(arrived => cutter.feed(arrived)) + [cutter.finish()] {
-    var rest = piece.borrow()
-    while rest.start < rest.end {
-      rest.start = classifier.label(rest, output.bytes().size + 100, edit space, edit output)
-    }
-
+    label(classifier, piece.borrow(), edit space, edit output)
     counts.add(classifier, piece.borrow(), edit space)
   }
 
@@ -141,8 +151,8 @@ test "a text may be cut into two pieces anywhere" {
   var space = Workspace.new()
   for cut in 0..=text.size {
     var output = Lines.new()
-    _ = classifier.label(Piece { text, start: 0, end: cut }, 999, edit space, edit output)
-    _ = classifier.label(Piece { text, start: cut, end: text.size }, 999, edit space, edit output)
+    label(classifier, Piece { text, start: 0, end: cut }, edit space, edit output)
+    label(classifier, Piece { text, start: cut, end: text.size }, edit space, edit output)
     expect output.bytes() == plain_lines(list, text, reserved.tokens)
   }
 }

@@ -6,6 +6,7 @@ import tasks
 import ./classify { Classifier, Workspace }
 import ./counts { Counts }
 import ./input { Input, LargeFile, Layout, Pieces, Seams, Sharing, Shortened }
+import ./labels
 import ./lines { Lines }
 import ./words { OwnedPiece, Piece }
 
@@ -46,7 +47,19 @@ fn Batch.new(
   edit space: Workspace,
   take lines: Lines,
 ) -> Batch {
-  start = classifier.label(piece, waiting_size, edit space, edit lines)
+  claim result.lines.bytes()
+    == old lines.bytes()
+      + labels.lines_for(classifier, piece.text, piece.start, result.rest?.start else piece.end)
+  claim if result.rest is some(rest) {
+    rest.text == piece.text and piece.start < rest.start < rest.end and rest.end == piece.end
+  }
+
+  if classifier.tokens is none {
+    labels.add_without_tokens(classifier, piece, edit space, edit lines)
+    return Batch { lines, rest: none }
+  }
+
+  start = labels.add_with_tokens(classifier, piece, waiting_size, edit lines)
   if start == piece.end { return Batch { lines, rest: none } }
   Batch { lines, rest: OwnedPiece { text: piece.text, start, end: piece.end } }
 }
@@ -56,10 +69,9 @@ fn Batch.print<E>(take self, classifier: Classifier, print: fn([u8]) fails E) ->
   var lines = take @lines
   print(lines.bytes())
   var rest = take @rest else return lines
-  var space = Workspace.new()
   while rest.start < rest.end {
     lines.clear()
-    rest.start = classifier.label(rest.borrow(), printing_size, edit space, edit lines)
+    rest.start = labels.add_with_tokens(classifier, rest.borrow(), printing_size, edit lines)
     print(lines.bytes())
   }
 

@@ -123,6 +123,17 @@ pub fn Alphabet.word_start(self, text: [u8], at: Size) -> Size {
   (text[..at].find_last_where(byte => not @has(byte)) else -1) + 1
 }
 
+// Where the word ends that goes on from this index. For a short word, it's quicker than
+// `word_size`.
+pub inline fn Alphabet.word_end(self, text: [u8], at: Size) -> Size {
+  claim at <= result <= max(at, text.size) and not @is_in_word(text, result)
+  claim every i in at..result { @is_in_word(text, i) }
+
+  var end = at
+  while end < text.size and @has(text[end]) { end += 1 }
+  end
+}
+
 pub spec fn Alphabet.start_of(self, text: [u8], at: Int) -> Int {
   decreases at
   claim min(at, 0) <= result <= at and not @is_in_word(text, result - 1)
