@@ -100,7 +100,7 @@ pub inline fn Classifier.find(
     == any held in @reserved.slots { held is some(keyword) and keyword.bytes == word }
 
   // It makes one comparison, and has no other way to read a keyword.
-  claim Rows.is_same_word.calls.size + Rows.is_same_long_word.calls.size <= 1
+  claim Rows.is_same_short_word.calls.size + Rows.is_same_word.calls.size <= 1
   claim never uses Rows.keywords
   claim never panics
   claim never allocates

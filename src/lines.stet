@@ -1,4 +1,5 @@
-// Makes a line for each word of a window: its label, and then the word and its separator.
+// Holds the lines of `classify`. For a table without tokens, it also makes a line for each word of
+// a window: its label, and then the word and its separator.
 //
 // It works on eight bytes at a time, and never on a word. Two bits of each byte say what becomes of
 // it, and those 16 bits choose a pattern that a shuffle fills in.
@@ -105,9 +106,9 @@ pub type Lines { buffer: List<u8> = [], size: Size = 0 }
 
 pub fn Lines.new() -> Lines { Lines {} }
 
-// Has room for the lines of any text of this size, so that it never moves and leaves memory behind.
-// Only the part that's used takes real memory.
-pub fn Lines.with_room_for(text_size: Size) -> Lines {
+// Has room for the lines of any text of this size if they have no tokens, so that it doesn't move
+// and leave memory behind. It grows if tokens need more. Only the part that's used takes memory.
+pub fn Lines.with_room_for_plain_lines(text_size: Size) -> Lines {
   var made = Lines {}
   made.buffer.reserve_exact(text_size.ceil_div(block_size) * max_block_output)
   made

@@ -355,7 +355,7 @@ pub inline fn Lookup.find_short(
   }
 
   // It makes one comparison, and has no other way to read a keyword.
-  claim Rows.is_same_word.calls.size == Int(result is not none)
+  claim Rows.is_same_short_word.calls.size == Int(result is not none)
   claim never uses Rows.keywords
   claim never panics
   claim never allocates
@@ -371,7 +371,7 @@ pub inline fn Lookup.find_short(
     shown_word_is_read(text, start, keyword)
   }
 
-  Match { number, is_found: @rows.is_same_word(number, text, start, separators) }
+  Match { number, is_found: @rows.is_same_short_word(number, text, start, separators) }
 }
 
 // Looks up one word by itself. It may be of any length.
@@ -385,5 +385,5 @@ pub fn Lookup.find(self, word: [u8]) -> Match {
   claim never panics
 
   number = Int(@numbers[Int(min(@function.slot_of(word), @numbers.size - 1))])
-  Match { number, is_found: @rows.is_same_long_word(number, word) }
+  Match { number, is_found: @rows.is_same_word(number, word) }
 }

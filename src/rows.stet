@@ -5,7 +5,7 @@ import masks
 import ./keywords { Keyword, has_no_marker }
 import ./window { Place, Window, separator }
 
-// A *short* word fits in a row with its separator. Longer ones are looked up one at a time.
+// A *short* word fits in a row with its separator. Longer ones can only be looked up alone.
 pub const row_size = 32
 type Row = [u8; row_size]
 
@@ -65,13 +65,13 @@ pub proof fn first_separator(text: Window, start: Place) {
   claim every k in 0..size { text.bytes[start + k] != separator }
 }
 
-// The one full string comparison of a long word's lookup.
-pub fn Rows.is_same_long_word(self, number: Size, word: [u8]) -> Bool {
+// The one full string comparison of a word that's looked up by itself, whatever its length.
+pub fn Rows.is_same_word(self, number: Size, word: [u8]) -> Bool {
   @listed.get(number) is some(keyword) and keyword.bytes == word
 }
 
-// The one full string comparison of a short word's lookup.
-pub inline fn Rows.is_same_word(
+// The one full string comparison of a short word that's looked up in a window.
+pub inline fn Rows.is_same_short_word(
   self,
   number: Size,
   text: Window,

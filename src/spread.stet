@@ -156,7 +156,7 @@ const has_job = tasks.Notify.new()
 fn Queue.new(layout: Layout, buffer_count: Size) -> Queue {
   Queue {
     dealer: Dealer { piece_count: layout.piece_count },
-    spares: List.filled_by(buffer_count, _ => Lines.with_room_for(layout.piece_size)),
+    spares: List.filled_by(buffer_count, _ => Lines.with_room_for_plain_lines(layout.piece_size)),
     early: List<Batch?>.filled(buffer_count, none),
   }
 }
