@@ -1,10 +1,11 @@
 // test/emit.sh compiles the lookups and runs them. These tests only read them.
 import ./hash { Hash }
 import ./keywords { Keyword }
+import ./samples
 import ./search
 
 fn table_for(list: Str) -> Table {
-  given = tokens.parse_list(list)
+  given = samples.tokens_in(list)
   search.build(given.keys(), 300_000).with_tokens(given) else panic("each has a token")
 }
 

@@ -1,5 +1,4 @@
 import ./samples
-import ./tokens
 
 // This is made by hand, so that tuning the search doesn't change what's expected here.
 fn sample(chosen: List<Position>) -> Table {
@@ -65,7 +64,7 @@ test "a very long keyword doesn't widen the other keywords' lines" {
 test "each token is beside its keyword, and a very long one doesn't widen the other lines" {
   long = "T".repeat(100)
   source = by_length(["if", "für", "continue"])
-      .with_tokens(tokens.parse_list("if 7\nfür T_LOOP\ncontinue {long}"))
+      .with_tokens(samples.tokens_in("if 7\nfür T_LOOP\ncontinue {long}"))
     else panic("each has a token")
   expect sums(source) == """
     Slot  Keyword   Token   Sum

@@ -7,13 +7,11 @@ import ./c_source
 import ./classify { Classifier }
 import ./explain
 import ./input { Shortened }
-import ./keywords { Keyword }
+import ./keyword_list { KeywordList }
 import ./search
 import ./spread
 import ./table { Table }
 import ./table_file
-import ./tokens { Tokens }
-import ./variants
 
 // A file is only saved where the command line says, and if that isn't the command's own input.
 // Nothing is ever written but the table for the list that was read, or the lookup for the table.
@@ -22,12 +20,7 @@ claim before io.save(path, file, _) {
     path == options.out.path()
       and io.is_same_file(list_file.path(), path) returned false
       and (any input.read_whole(from) returned source {
-        from == list_file.path()
-          and if options.tokens {
-            is_table_with_tokens_for(file, source, options)
-          } else {
-            is_table_for(file, source, options)
-          }
+        from == list_file.path() and is_table_for(file, source, options)
       })
   })
     or (any cli.read<Command>(_, _, _, _, _) returned :emit(saved_file, options) {
@@ -42,31 +35,18 @@ claim before io.save(path, file, _) {
 claim never uses files except [files.read, io.save]
 
 spec fn is_table_for(file: [u8], source: [u8], options: Build) -> Bool {
-  any keywords.parse_list(parsed) returned list {
+  any keyword_list.parse(parsed, chosen) returned list {
     parsed == source
+      and chosen.tokens == options.tokens
+      and chosen.case_variants == options.case_variants
       and (any search.build(searched, steps) returned built {
-        (if options.case_variants {
-          any variants.expand(listed) returned spellings {
-            listed == list and searched == spellings
+        searched == list.keywords
+          and steps == options.effort
+          and if list.tokens is some(given) {
+            built.with_tokens(given) is some(made) and file == table_file.encode(made).bytes
+          } else {
+            file == table_file.encode(built).bytes
           }
-        } else {
-          searched == list
-        })
-          and steps == options.effort
-          and file == table_file.encode(built).bytes
-      })
-  }
-}
-
-spec fn is_table_with_tokens_for(file: [u8], source: [u8], options: Build) -> Bool {
-  any tokens.parse_list(parsed, case_variants) returned given {
-    parsed == source
-      and case_variants == options.case_variants
-      and (any search.build(searched, steps) returned built {
-        searched == given.keys().sorted()
-          and steps == options.effort
-          and built.with_tokens(given) is some(made)
-          and file == table_file.encode(made).bytes
       })
   }
 }
@@ -134,18 +114,10 @@ fn read_whole(file: cli.File) -> List<u8> {
   }
 }
 
-// The keywords are sorted, with or without tokens, so that both give the same search.
-fn read_list(file: cli.File, options: Build) -> (List<Keyword>, Tokens?) {
+fn read_list(file: cli.File, options: Build) -> KeywordList {
   source = read_whole(file)
-  {
-    if not options.tokens {
-      listed = keywords.parse_list(source)
-      return (if options.case_variants { variants.expand(listed) } else { listed }, none)
-    }
-
-    given = tokens.parse_list(source, options.case_variants)
-    (given.keys().sorted(), some(given))
-  } catch e {
+  chosen = keyword_list.Options { tokens: options.tokens, case_variants: options.case_variants }
+  keyword_list.parse(source, chosen) catch e {
     fail Failure { exit: :bad_input, message: "{file.text()}: {e}" }
   }
 }
@@ -177,18 +149,18 @@ fn build(list_file: cli.File, options: Build) {
   claim never uses Stdout except [print]
   claim never uses Console except [print]
 
-  (list, given) = read_list(list_file, options)
+  list = read_list(list_file, options)
   if is_same_file(list_file.path(), options.out.path()) {
     fail Failure { exit: :bad_input, message: "--out is the keyword list" }
   }
 
   is_to_stdout = is_same_file(options.out.path(), standard_output())
 
-  var built = search.build(list, options.effort) catch unseparated {
+  var built = search.build(list.keywords, options.effort) catch unseparated {
     fail Failure { exit: :out_of_effort, message: out_of_effort_message(unseparated) }
   }
 
-  if given is some(by_keyword) {
+  if list.tokens is some(by_keyword) {
     built = built.with_tokens(by_keyword) else panic("the table has just the list's keywords")
   }
 

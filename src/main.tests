@@ -5,6 +5,7 @@ import server/scenarios {
 }
 
 import ./samples { MixedCase, Spelling, Spellings }
+import ./variants
 
 const word_list = "do\nfor\nif\nint\n"
 

@@ -1,15 +1,16 @@
 // Keyword lists that several modules' tests use.
+import ./keyword_list { Options }
 import ./keywords { Keyword }
 import ./table { Table }
-import ./tokens { Token }
+import ./tokens { Token, Tokens }
 
 const c_list: [u8] = embed "../samples/c.txt"
 const python_list: [u8] = embed "../samples/python.txt"
 const sql_list: [u8] = embed "../samples/sql.txt"
 
-pub fn c() -> List<Keyword> { keywords.parse_list(c_list) }
-pub fn python() -> List<Keyword> { keywords.parse_list(python_list) }
-pub fn sql() -> List<Keyword> { keywords.parse_list(sql_list) }
+pub fn c() -> List<Keyword> { keyword_list.parse(c_list).keywords }
+pub fn python() -> List<Keyword> { keyword_list.parse(python_list).keywords }
+pub fn sql() -> List<Keyword> { keyword_list.parse(sql_list).keywords }
 
 // Short words of only three letters, so that generated lists are full of anagrams and prefixes.
 pub type Letter = a | b | c
@@ -39,9 +40,13 @@ pub fn binary(length: Size) -> List<Keyword> {
   List.filled_by(1 << length, n => Keyword(n.to_radix(2, length)))
 }
 
+pub fn tokens_in(list: Str) -> Tokens {
+  keyword_list.parse(list, Options { tokens: true }).tokens else panic("it was asked for tokens")
+}
+
 // Gives each keyword a token of its own, which is by turns a number and a name.
 pub fn with_tokens(source: Table) -> Table {
-  var given = tokens.Tokens()
+  var given = Tokens()
   for n, keyword in source.keywords().sorted() {
     given[keyword] = Token(if n % 2 == 0 { "{n}" } else { "T_{n}" })
   }

@@ -3,7 +3,6 @@ import system { FakeDisk, FakeStdin, FakeStdout }
 import ./keywords { Keyword }
 import ./samples
 import ./search
-import ./tokens
 import ./table { Table }
 
 type PieceSize = Int where 1 <= it <= 12
@@ -83,7 +82,7 @@ test "a keyword gets its token wherever a file is cut, and a word that ends like
 
 test "a piece whose tokens fill several batches has each of its lines printed once" {
   long = "T".repeat(1 << 20)
-  reserved = search.build(["a"], 0).with_tokens(tokens.parse_list("a {long}"))
+  reserved = search.build(["a"], 0).with_tokens(samples.tokens_in("a {long}"))
   classifier = Classifier.new(reserved else panic("it has a token"))
   repeats = each(8, 9, 40)
   text = "bb ".repeat(1000) + "bb a ".repeat(repeats).trim()
@@ -143,7 +142,7 @@ test "a file that becomes shorter fails, and one that grows is read as far as it
 fn overwrite(text: [u8]) { io.open_to_write("text").write_at(0, text) }
 
 test "a word that's rewritten between two pieces isn't taken for a keyword" {
-  reserved = search.build(["do", "if"], 1000).with_tokens(tokens.parse_list("if 1\ndo 2"))
+  reserved = search.build(["do", "if"], 1000).with_tokens(samples.tokens_in("if 1\ndo 2"))
   classifier = Classifier.new(reserved else panic("each has a token"))
   gap = " ".repeat(each(0..3))
   Fs.files["text"] = (gap + "if\n".repeat(100)).bytes
@@ -284,7 +283,7 @@ Sizes is Meter {
 
 // The most that's printed at once, of a text that has the keyword "a" until its tokens take 100 MB.
 fn largest_batch(token_size: Size, other_keyword_size: Size, is_file: Bool) -> Size {
-  given = tokens.parse_list("a {"T".repeat(token_size)}\n{"k".repeat(other_keyword_size)} 1")
+  given = samples.tokens_in("a {"T".repeat(token_size)}\n{"k".repeat(other_keyword_size)} 1")
   reserved = search.build(given.keys(), 1000).with_tokens(given) else panic("each has a token")
   classifier = Classifier.new(reserved)
   repeats = 100_000_000 / token_size

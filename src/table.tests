@@ -1,4 +1,5 @@
 import ./hash { Position }
+import ./samples
 
 // Adds the first character's number to the length. Only "f" and "i" have numbers.
 fn by_first_character() -> Hash {
@@ -34,8 +35,8 @@ test "tokens have to be for just the table's keywords" {
   made = Table.new(by_first_character(), ["do", "if"], 7) else panic("these don't collide")
   expect made.token_of("if") is none
 
-  given = made.with_tokens(tokens.parse_list("if 1\ndo T_DO")) else panic("each has a token")
+  given = made.with_tokens(samples.tokens_in("if 1\ndo T_DO")) else panic("each has a token")
   expect given.token_of("if") == "1" and given.token_of("do") == "T_DO"
-  expect made.with_tokens(tokens.parse_list(each("if 1", "if 1\nda 2", "if 1\ndo 2\nfor 3")))
+  expect made.with_tokens(samples.tokens_in(each("if 1", "if 1\nda 2", "if 1\ndo 2\nfor 3")))
     is none
 }

@@ -1,126 +1,0 @@
-import ./samples { MixedCase, Spelling }
-
-fn pairs_in(source: [u8], case_variants: Bool = false) -> List<Text> {
-  parse_list(source, case_variants).map((keyword, token) => "{keyword}={token}").sorted()
-}
-
-test "a list has a keyword and a token on each line, and blank lines and repeats are skipped" {
-  list = "while  T_LOOP\r\nif T_IF\n\n for\tT_LOOP \nelse\u{A0}2147483647\nif T_IF\nreturn 0\n"
-  expect pairs_in(list) == ["else=2147483647", "for=T_LOOP", "if=T_IF", "return=0", "while=T_LOOP"]
-}
-
-test "a token is a name or a number" {
-  token = each("_", "a", "Z", "T_1", "_9", "if", "0", "7", "10", "2147483647")
-  expect pairs_in("if {token}") == ["if={token}"]
-}
-
-test "nothing else is a token" {
-  token = each(
-    "00",
-    "010",
-    "-1",
-    "+1",
-    "-0",
-    "2147483648",
-    "99999999999999999999",
-    "1_000",
-    "0x10",
-    "1.0",
-    "1a",
-    "a-b",
-    "T::IF",
-    "a;",
-    "$",
-    "é",
-    "aé",
-    "٣",
-    "a\u{AD}",
-    "a\0",
-  )
-  expect parse_list("if 7\nelse {token}\n") fails :bad_line(2, :bad_token)
-}
-
-test "a bad list is refused" {
-  expect parse_list("if A\n\nelse \n") fails :bad_line(3, :no_token)
-  expect parse_list(each("end if A", "if A B", "if A\rdo B")) fails :bad_line(1, :third_field)
-  expect parse_list(each("a\0b A", "a\u{202E}b A")) fails :bad_line(1, :bad_keyword)
-  expect parse_list(concat(["if A\n", [u8(0xFF)], " B"])) fails :bad_line(2, :not_utf8)
-  expect parse_list(each("", " \n\u{FEFF}\n")) fails :empty
-}
-
-test "a keyword with two tokens is named with its first line, and the first that disagrees" {
-  expect parse_list("do B\nif A\n\nif A\nif B\nif C\ndo A") fails :two_tokens("if", 2, 5)
-  expect "{ListError.two_tokens(`"é\`, 1, 1000)}"
-    == `line 1 and line 1000 give "é\ different tokens`
-}
-
-test "the spaces are just those of a list without tokens" {
-  for code in 0..=0xFFFF {
-    character = Char.of(u32(code)) else continue
-    if character == '\n' { continue }
-    is_ignored = (keywords.parse_list("if{character}") == ["if"]) catch _ { false }
-    if is_ignored {
-      expect pairs_in("{character}if{character}{character}A{character}\n{character}") == ["if=A"]
-    } else {
-      expect parse_list("if{character}A") fails :bad_line(1, :no_token)
-    }
-  }
-}
-
-test "a list is accepted unless two of its lines disagree" (
-  first: (Spelling, Bool),
-  rest: List<(Spelling, Bool)>,
-) {
-  lines = ([first] + rest).map(((word, is_one)) => (samples.spell(word), Int(is_one)))
-  list = lines.map(((keyword, token)) => "{keyword} {token}").join("\n")
-  if lines.any(((keyword, token)) => lines.has((keyword, 1 - token))) {
-    expect parse_list(list) fails :two_tokens(_, _, _)
-  } else {
-    expect pairs_in(list) == Set.of(lines.map(((word, token)) => "{word}={token}")).keys().sorted()
-  }
-}
-
-test "with case variants, each spelling has its keyword's token, whose own case is kept" {
-  expect pairs_in("iF t_If\n+= 7\nx X\nIF t_If", case_variants: true)
-    == ["+==7", "IF=t_If", "If=t_If", "X=X", "iF=t_If", "if=t_If", "x=X"]
-}
-
-test "keywords that differ only in case can have different tokens, unless they share spellings" {
-  (list, shared) = each(
-    ("null A\n\nNULL B", "NULL"),
-    ("NULL A\n\nnull B", "null"),
-    ("x A\n\nX B", "X"),
-    ("nUll A\n\nnuLl B", "null"),
-  )
-  expect pairs_in(list).size == 2
-  expect parse_list(list, case_variants: true) fails :two_tokens(keyword, 1, 3)
-    and keyword == shared
-}
-
-test "with case variants, the first line that's at fault is still the one that's named" {
-  expect parse_list("if A\nIF B\ndo", case_variants: true) fails :two_tokens("IF", 1, 2)
-  expect parse_list("if A\ndo\nIF B", case_variants: true) fails :bad_line(2, :no_token)
-  expect parse_list("do A\nif A\nIf A\nIF B\nDO B", case_variants: true) fails :two_tokens(
-    "IF",
-    2,
-    4,
-  )
-}
-
-test "with case variants, a list is accepted unless two lines that differ only in case disagree" (
-  first: (MixedCase, Bool),
-  rest: List<(MixedCase, Bool)>,
-) {
-  lines = ([first] + rest).map(((word, is_one)) => (samples.spell_mixed(word), Int(is_one)))
-  list = lines.map(((keyword, token)) => "{keyword} {token}").join("\n")
-  folded = lines.map(((keyword, token)) => (keyword.lower_ascii(), token))
-  if folded.any(((keyword, token)) => folded.has((keyword, 1 - token))) {
-    expect parse_list(list, case_variants: true) fails :two_tokens(_, _, _)
-  } else {
-    pairs = lines.flat_map(((listed, token)) => {
-      variants.spellings(listed).map(word => "{word}={token}")
-    })
-
-    expect pairs_in(list, case_variants: true) == Set.of(pairs).keys().sorted()
-  }
-}
