@@ -5,7 +5,7 @@ import io
 import tasks
 import ./classify { Classifier, Workspace }
 import ./counts { Counts }
-import ./input { Input, LargeFile, Layout, Pieces, Seams, Sharing, Shortened }
+import ./input { Input, LargeFile, Layout, Pieces, Seams, Sharing, Shortened, Stream }
 import ./labels
 import ./lines { Lines }
 import ./words { OwnedPiece, Piece }
@@ -18,17 +18,14 @@ pub fn label<E: Copy>(
 ) {
   match take text {
     :large_file(file) => label_file(classifier, file, print)
-    :stream(stream) => {
-      _ = fold_stream(
-        Pieces.new(stream, classifier),
-        0,
-        piece => {
-          var space = Workspace.new()
-          Batch.new(classifier, piece, edit space, Lines.new())
-        },
-        (edit _, take batch) => { _ = batch.print(classifier, print) },
-      )
-    }
+    :stream(stream) => label_stream(classifier, stream, print)
+  }
+}
+
+pub fn count(classifier: Classifier, take text: Input) -> Counts {
+  match take text {
+    :large_file(file) => count_file(classifier, file)
+    :stream(stream) => count_stream(classifier, stream)
   }
 }
 
@@ -36,6 +33,10 @@ pub fn label<E: Copy>(
 // large for that, the rest of the piece waits in their place.
 type Batch { lines: Lines, rest: OwnedPiece? }
 
+// The rest of a piece is labeled on just one core, so this is large enough for all of a 64 KB
+// piece's lines, with tokens of up to 200 bytes. It's no larger because a stream's cores may each
+// be four batches ahead, and README.md allows 400 MB on four cores, including the buffers' room to
+// grow.
 const waiting_size = 8 << 20
 
 // The rest's lines are printed as they're made, while they're still in the core's own cache.
@@ -78,20 +79,35 @@ fn Batch.print<E>(take self, classifier: Classifier, print: fn([u8]) fails E) ->
   lines
 }
 
-pub fn count(classifier: Classifier, take text: Input) -> Counts {
-  match take text {
-    :large_file(file) => count_file(classifier, file)
-    :stream(stream) => fold_stream(
-      Pieces.new(stream, classifier),
-      Counts.new(classifier),
-      piece => {
-        var space = Workspace.new(), counts = Counts.new(classifier)
-        counts.add(classifier, piece, edit space)
-        counts
-      },
-      (edit total, take counts) => total.merge(counts),
-    )
-  }
+// A fold is the only way that `cores` takes a stream's results in order. The batches are printed
+// and not added up, so this one has no total.
+fn label_stream<E: Copy>(
+  classifier: Classifier,
+  take stream: Stream,
+  print: concurrent fn([u8]) fails E | io.Error | Shortened,
+) {
+  fold_stream(
+    Pieces.new(stream, classifier),
+    (),
+    piece => {
+      var space = Workspace.new()
+      Batch.new(classifier, piece, edit space, Lines.new())
+    },
+    (edit _, take batch) => { _ = batch.print(classifier, print) },
+  )
+}
+
+fn count_stream(classifier: Classifier, take stream: Stream) -> Counts {
+  fold_stream(
+    Pieces.new(stream, classifier),
+    Counts.new(classifier),
+    piece => {
+      var space = Workspace.new(), counts = Counts.new(classifier)
+      counts.add(classifier, piece, edit space)
+      counts
+    },
+    (edit total, take counts) => total.merge(counts),
+  )
 }
 
 // Starts other cores only once the stream has turned out to be long.
@@ -109,8 +125,7 @@ inline fn fold_stream<S: Owned, R: Copy + Owned, E: Copy>(
   cores.fold_stream(pieces, Pieces.next, :in_order, total, piece => work(piece.borrow()), add).0
 }
 
-// A large file isn't left to `cores.fold`, so that each core can keep its memory from piece to
-// piece. That's as quick, and takes half as much of it.
+// Hands out the numbers of a file's pieces in order, each to just one core.
 type Dealer { piece_count: Size, dealt: Size = 0 }
 
 fn Dealer.deal(edit self) -> Size? {
@@ -121,6 +136,8 @@ fn Dealer.deal(edit self) -> Size? {
 
 locked port Dealing = Dealer { deal }
 
+// A large file isn't left to `cores.fold`, so that each core can keep its memory from piece to
+// piece. That's as quick, and takes half as much of it.
 fn count_file(classifier: Classifier, file: LargeFile) -> Counts {
   layout = file.lay_out(classifier)
   with Dealing = Dealer { piece_count: layout.piece_count }, Sharing = Seams.new() {
@@ -193,7 +210,11 @@ fn label_file<E: Copy>(
 ) {
   layout = file.lay_out(classifier)
   core_count = cores.count()
-  with Printing = Queue.new(layout, core_count + core_count / 2), Sharing = Seams.new() {
+
+  // The extra buffers let a core go on while its last lines wait for their turn. On four cores, one
+  // buffer each is about a tenth slower, and two each take more memory for little gain.
+  buffer_count = core_count + core_count / 2
+  with Printing = Queue.new(layout, buffer_count), Sharing = Seams.new() {
     cores.each(core_count, _ => {
       var space = Workspace.new(), piece = OwnedPiece {}
       loop {
