@@ -9,6 +9,7 @@
 // result is that of running them one by one.
 
 import random { Rng }
+import ./balance
 import ./effort { Effort, OutOfEffort }
 import ./hash { Numbers }
 import ./keywords { Keyword }
@@ -42,7 +43,7 @@ pub fn shrink(keywords: [Keyword], uses: Uses, start: Assignment, edit effort: E
   round_size = if keywords.size < 256 { 64 } else { 16 }
   while best.slot_count > fewest {
     trials = List.filled_by(round_size, _ => orders.draw(edit rng))
-    shares = deal(trials.map(trial => orders.work_for(trial)))
+    shares = balance.bins_for<lane_count>(trials.map(trial => orders.work_for(trial)))
     lanes.parallel_each((lane_index, edit lane) => {
       var allowance = copy effort
       lane.results.grow_to(round_size, none)
@@ -114,17 +115,6 @@ fn Lane.run(
   @assignment.assign(uses, @planned, edit @board, edit effort)
   outcome = Outcome { numbers: @assignment.numbers, slot_count: @assignment.slot_count }
   Result { outcome, order, cost: steps_before - effort.steps_left }
-}
-
-// Returns a lane for each job, so that the lanes have about as much to do.
-fn deal(work: [Int]) -> List<Int> {
-  var shares = List.filled(work.size, 0), loads = [0; lane_count]
-  for index in List.filled_by(work.size, index => index).sorted_by(index => -work[index]) {
-    shares[index] = loads.find_min_by(load => load) else panic("there are lanes")
-    loads[shares[index]] += work[index]
-  }
-
-  shares
 }
 
 // The characters with the commonest first. That's much better than a random order, so each trial's

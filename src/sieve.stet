@@ -4,6 +4,7 @@
 // vector shuffles. It never turns a keyword away.
 
 import masks
+import ./balance
 import ./keywords { Keyword }
 import ./window {
   Block, Masks, Places, Window, block_size, has_place, is_spaced, max_blocks, separator,
@@ -16,7 +17,7 @@ type Tables = [[u8; table_size]; depth]
 type Entry = u8 where it < table_size
 type Entries = [Entry; depth]  // a word's entry in each table
 
-// The keywords are dealt into 8 buckets by their first byte, and each entry has a bit for each
+// The keywords are put in 8 buckets by their first byte, and each entry has a bit for each
 // bucket. A word passes if some bucket's bit is set in all of its entries.
 pub type Sieve { tables: Tables }
 
@@ -30,7 +31,7 @@ spec fn passes(tables: Tables, entries: Entries) -> Bool {
 pub fn Sieve.new(keywords: [Keyword]) -> Sieve {
   claim every keyword in keywords { result.admits(keyword) }
 
-  buckets = deal(keywords)
+  buckets = choose_buckets(keywords)
   var tables = [[u8(0); table_size]; depth]
   for done, keyword in keywords {
     invariant every i in 0..done { passes(tables, entries_of(keywords[i])) }
@@ -53,17 +54,12 @@ fn set_bucket(edit tables: Tables, entries: Entries, bucket: u8) {
 }
 
 // Returns a bucket's bit for each entry of the first table, so that the buckets are about even.
-fn deal(keywords: [Keyword]) -> [u8; table_size] {
+fn choose_buckets(keywords: [Keyword]) -> [u8; table_size] {
   claim every bucket in result { bucket != 0 }
 
-  var counts = [0; table_size], loads = [0; 8], buckets = [u8(1); table_size]
+  var counts = [0; table_size], buckets = [u8(1); table_size]
   for keyword in keywords { counts[keyword[0] % table_size] += 1 }
-  for entry in List.filled_by(table_size, entry => entry).sorted_by(entry => -counts[entry]) {
-    emptiest = loads.find_min_by(load => load) else panic("there are buckets")
-    loads[emptiest] += counts[entry]
-    buckets[entry] = u8(1) << emptiest
-  }
-
+  for entry, bucket in balance.bins_for<8>(counts) { buckets[entry] = u8(1) << bucket }
   buckets
 }
 
