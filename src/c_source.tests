@@ -1,13 +1,7 @@
 // test/emit.sh compiles the lookups and runs them. These tests only read them.
 import ./hash { Hash }
 import ./keywords { Keyword }
-import ./samples
-import ./search
-
-fn table_for(list: Str) -> Table {
-  given = samples.tokens_in(list)
-  search.build(given.keys(), 300_000).with_tokens(given) else panic("each has a token")
-}
+import ./samples { table_for, table_with_tokens }
 
 test "a lookup has a line for each position that a keyword could have" {
   var numbers = [u32(0); 256]
@@ -24,9 +18,9 @@ test "a lookup has a line for each position that a keyword could have" {
 }
 
 test "a lookup returns the token, or the slot if there are none" {
-  expect lookup_for(table_for("else 7\nif T_IF"), "find")
+  expect lookup_for(table_with_tokens("else 7\nif T_IF"), "find")
     .contains("    case 1: return T_IF;\n    case 2: return 7;\n")
-  expect lookup_for(search.build(["if"], 0), "find").contains("    return (int)kwt_slot;\n")
+  expect lookup_for(table_for(["if"]), "find").contains("    return (int)kwt_slot;\n")
 }
 
 test "an array's type is the smallest that holds its numbers" {
@@ -36,15 +30,15 @@ test "an array's type is the smallest that holds its numbers" {
 }
 
 test "a keyword's characters are never part of the file's syntax" (extra: Keyword) {
-  file = lookup_for(search.build(Set.of([Keyword(`"'\??/*/é`), extra]).keys(), 300_000), "find")
+  file = lookup_for(table_for([Keyword(`"'\??/*/é`), extra]), "find")
   expect file.is_ascii() and not file.contains("?") and not file.contains("\\")
   expect file.count(`"`) == 2 and file.count("/*") == file.count("*/")
 }
 
 test "the file's own names stay clear of the tokens and the lookup's name" {
-  expect lookup_for(table_for("a kwt_word\nbb kwt2_"), "kwt3_slot")
+  expect lookup_for(table_with_tokens("a kwt_word\nbb kwt2_"), "kwt3_slot")
     .contains("int kwt3_slot(const char *kwt4_word, kwt4_size_t kwt4_length)")
-  expect lookup_for(table_for("a A\nbb find"), "find") fails NameIsToken {}
+  expect lookup_for(table_with_tokens("a A\nbb find"), "find") fails NameIsToken {}
 }
 
 test "a name has the form of a token's, and isn't one of C's own words" {

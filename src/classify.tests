@@ -4,7 +4,7 @@ import ./hash { Hash, Position }
 import ./keywords { Keyword }
 import ./labels
 import ./lines { Lines }
-import ./samples
+import ./samples { table_for }
 import ./search
 import ./tokens
 
@@ -67,12 +67,10 @@ fn expect_plain_answers(reserved: Table, text: [u8], arrival_size: Size) {
   expect counts.words == split.size
   expect counts.by_number == list.map(keyword => split.count(word => word == keyword.bytes)) + [0]
 
-  tokened = samples.with_tokens(reserved)
+  tokened = samples.with_any_tokens(reserved)
   expect classify_all(tokened, text, arrival_size)
     == (plain_lines(list, text, tokened.tokens), counts)
 }
-
-fn table_for(list: [Keyword]) -> Table { search.build(Set.of(list).keys(), 2_000_000) }
 
 const source_code: [u8] = embed "lookup.stet"
 
@@ -146,7 +144,7 @@ test "every pattern of words and keywords makes the right lines" {
 test "a text may be cut into two pieces anywhere" {
   text = "a b if, x iff(do) if\n"
   list: List<Keyword> = ["b", "do", "if"]
-  reserved = each(table_for(list), samples.with_tokens(table_for(list)))
+  reserved = each(table_for(list), samples.with_any_tokens(table_for(list)))
   classifier = Classifier.new(reserved)
   var space = Workspace.new()
   for cut in 0..=text.size {

@@ -63,9 +63,8 @@ test "a very long keyword doesn't widen the other keywords' lines" {
 
 test "each token is beside its keyword, and a very long one doesn't widen the other lines" {
   long = "T".repeat(100)
-  source = by_length(["if", "für", "continue"])
-      .with_tokens(samples.tokens_in("if 7\nfür T_LOOP\ncontinue {long}"))
-    else panic("each has a token")
+  given = samples.tokens_in("if 7\nfür T_LOOP\ncontinue {long}")
+  source = samples.with_tokens(by_length(given.keys()), given)
   expect sums(source) == """
     Slot  Keyword   Token   Sum
        2  if        7       2

@@ -1,4 +1,4 @@
-import ./samples { MixedCase, Spelling }
+import ./samples { MixedCase, Spelling, tokens_in }
 
 fn keywords_in(source: [u8]) -> List<Keyword> { parse(source).keywords }
 
@@ -51,13 +51,8 @@ test "joining two lists, in either order, gives the keywords of both" (
   expect keywords_in(each(one + other, other + one)) == Set.of(both).keys().sorted()
 }
 
-fn tokens_of(source: [u8], case_variants: Bool = false) -> Tokens {
-  parse(source, Options { tokens: true, case_variants }).tokens
-    else panic("it was asked for tokens")
-}
-
 fn pairs_in(source: [u8], case_variants: Bool = false) -> List<Text> {
-  tokens_of(source, case_variants).map((keyword, token) => "{keyword}={token}").sorted()
+  tokens_in(source, case_variants).map((keyword, token) => "{keyword}={token}").sorted()
 }
 
 test "a list has a keyword and a token on each line, and blank lines and repeats are skipped" {
@@ -93,19 +88,19 @@ test "nothing else is a token" {
     "a\u{AD}",
     "a\0",
   )
-  expect tokens_of("if 7\nelse {token}\n") fails :bad_line(2, :bad_token)
+  expect tokens_in("if 7\nelse {token}\n") fails :bad_line(2, :bad_token)
 }
 
 test "a bad list with tokens is refused" {
-  expect tokens_of("if A\n\nelse \n") fails :bad_line(3, :no_token)
-  expect tokens_of(each("end if A", "if A B", "if A\rdo B")) fails :bad_line(1, :third_field)
-  expect tokens_of(each("a\0b A", "a\u{202E}b A")) fails :bad_line(1, :bad_keyword)
-  expect tokens_of(concat(["if A\n", [u8(0xFF)], " B"])) fails :bad_line(2, :not_utf8)
-  expect tokens_of(each("", " \n\u{FEFF}\n")) fails :empty
+  expect tokens_in("if A\n\nelse \n") fails :bad_line(3, :no_token)
+  expect tokens_in(each("end if A", "if A B", "if A\rdo B")) fails :bad_line(1, :third_field)
+  expect tokens_in(each("a\0b A", "a\u{202E}b A")) fails :bad_line(1, :bad_keyword)
+  expect tokens_in(concat(["if A\n", [u8(0xFF)], " B"])) fails :bad_line(2, :not_utf8)
+  expect tokens_in(each("", " \n\u{FEFF}\n")) fails :empty
 }
 
 test "a keyword with two tokens is named with its first line, and the first that disagrees" {
-  expect tokens_of("do B\nif A\n\nif A\nif B\nif C\ndo A") fails :two_tokens("if", 2, 5)
+  expect tokens_in("do B\nif A\n\nif A\nif B\nif C\ndo A") fails :two_tokens("if", 2, 5)
   expect "{ListError.two_tokens(`"é\`, 1, 1000)}"
     == `line 1 and line 1000 give "é\ different tokens`
 }
@@ -118,7 +113,7 @@ test "the spaces are just those of a list without tokens" {
     if is_ignored {
       expect pairs_in("{character}if{character}{character}A{character}\n{character}") == ["if=A"]
     } else {
-      expect tokens_of("if{character}A") fails :bad_line(1, :no_token)
+      expect tokens_in("if{character}A") fails :bad_line(1, :no_token)
     }
   }
 }
@@ -130,7 +125,7 @@ test "a list is accepted unless two of its lines disagree" (
   lines = ([first] + rest).map(((word, is_one)) => (samples.spell(word), Int(is_one)))
   list = lines.map(((keyword, token)) => "{keyword} {token}").join("\n")
   if lines.any(((keyword, token)) => lines.has((keyword, 1 - token))) {
-    expect tokens_of(list) fails :two_tokens(_, _, _)
+    expect tokens_in(list) fails :two_tokens(_, _, _)
   } else {
     expect pairs_in(list) == Set.of(lines.map(((word, token)) => "{word}={token}")).keys().sorted()
   }
@@ -149,13 +144,13 @@ test "keywords that differ only in case can have different tokens, unless they s
     ("nUll A\n\nnuLl B", "null"),
   )
   expect pairs_in(list).size == 2
-  expect tokens_of(list, case_variants: true) fails :two_tokens(keyword, 1, 3) and keyword == shared
+  expect tokens_in(list, case_variants: true) fails :two_tokens(keyword, 1, 3) and keyword == shared
 }
 
 test "with case variants, the first line that's at fault is still the one that's named" {
-  expect tokens_of("if A\nIF B\ndo", case_variants: true) fails :two_tokens("IF", 1, 2)
-  expect tokens_of("if A\ndo\nIF B", case_variants: true) fails :bad_line(2, :no_token)
-  expect tokens_of("do A\nif A\nIf A\nIF B\nDO B", case_variants: true) fails :two_tokens(
+  expect tokens_in("if A\nIF B\ndo", case_variants: true) fails :two_tokens("IF", 1, 2)
+  expect tokens_in("if A\ndo\nIF B", case_variants: true) fails :bad_line(2, :no_token)
+  expect tokens_in("do A\nif A\nIf A\nIF B\nDO B", case_variants: true) fails :two_tokens(
     "IF",
     2,
     4,
@@ -170,7 +165,7 @@ test "with case variants, a list is accepted unless two lines that differ only i
   list = lines.map(((keyword, token)) => "{keyword} {token}").join("\n")
   folded = lines.map(((keyword, token)) => (keyword.lower_ascii(), token))
   if folded.any(((keyword, token)) => folded.has((keyword, 1 - token))) {
-    expect tokens_of(list, case_variants: true) fails :two_tokens(_, _, _)
+    expect tokens_in(list, case_variants: true) fails :two_tokens(_, _, _)
   } else {
     pairs = lines.flat_map(((listed, token)) => {
       variants.spellings(listed).map(word => "{word}={token}")

@@ -1,6 +1,7 @@
-// Keyword lists that several modules' tests use.
+// Keyword lists and tables that several modules' tests use.
 import ./keyword_list { Options }
 import ./keywords { Keyword }
+import ./search
 import ./table { Table }
 import ./tokens { Token, Tokens }
 
@@ -40,16 +41,30 @@ pub fn binary(length: Size) -> List<Keyword> {
   List.filled_by(1 << length, n => Keyword(n.to_radix(2, length)))
 }
 
-pub fn tokens_in(list: Str) -> Tokens {
-  keyword_list.parse(list, Options { tokens: true }).tokens else panic("it was asked for tokens")
+pub fn tokens_in(list: [u8], case_variants: Bool = false) -> Tokens {
+  keyword_list.parse(list, Options { tokens: true, case_variants }).tokens
+    else panic("it was asked for tokens")
+}
+
+// The list may have repeats.
+pub fn table_for(list: [Keyword]) -> Table { search.build(Set.of(list).keys(), 2_000_000) }
+
+// The list has a keyword and its token on each line.
+pub fn table_with_tokens(list: Str) -> Table {
+  given = tokens_in(list)
+  with_tokens(table_for(given.keys()), given)
+}
+
+pub fn with_tokens(source: Table, given: Tokens) -> Table {
+  source.with_tokens(given) else panic("the tokens are for just the table's keywords")
 }
 
 // Gives each keyword a token of its own, which is by turns a number and a name.
-pub fn with_tokens(source: Table) -> Table {
+pub fn with_any_tokens(source: Table) -> Table {
   var given = Tokens()
   for n, keyword in source.keywords().sorted() {
     given[keyword] = Token(if n % 2 == 0 { "{n}" } else { "T_{n}" })
   }
 
-  source.with_tokens(given) else panic("each keyword has a token")
+  with_tokens(source, given)
 }

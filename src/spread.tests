@@ -1,8 +1,7 @@
 import sim
 import system { FakeDisk, FakeStdin, FakeStdout }
 import ./keywords { Keyword }
-import ./samples
-import ./search
+import ./samples { table_for, table_with_tokens }
 import ./table { Table }
 
 type PieceSize = Int where 1 <= it <= 12
@@ -40,7 +39,7 @@ fn lines_of(classifier: Classifier, take text: Input) -> List<u8> {
   }
 }
 
-fn classifier_for(list: [Keyword]) -> Classifier { Classifier.new(search.build(list, 0)) }
+fn classifier_for(list: [Keyword]) -> Classifier { Classifier.new(table_for(list)) }
 
 test "the cores print a large file's lines in order, and count each word once" (
   more: List<Word>,
@@ -71,7 +70,7 @@ test "the cores print a large file's lines in order, and count each word once" (
 }
 
 test "a keyword gets its token wherever a file is cut, and a word that ends like it gets none" {
-  classifier = Classifier.new(samples.with_tokens(search.build(["if", "else"], 0)))
+  classifier = Classifier.new(samples.with_any_tokens(table_for(["if", "else"])))
   gap = " ".repeat(each(0..7))
   Fs.files["text"] = (each("", "\u{FEFF}") + gap + "else xelse if xxxxxxif;".repeat(4) + "if").bytes
   lines = "keyword\telse\t0\nother\txelse\nkeyword\tif\tT_1\nother\txxxxxxif\n".repeat(4)
@@ -82,8 +81,7 @@ test "a keyword gets its token wherever a file is cut, and a word that ends like
 
 test "a piece whose tokens fill several batches has each of its lines printed once" {
   long = "T".repeat(1 << 20)
-  reserved = search.build(["a"], 0).with_tokens(samples.tokens_in("a {long}"))
-  classifier = Classifier.new(reserved else panic("it has a token"))
+  classifier = Classifier.new(table_with_tokens("a {long}"))
   repeats = each(8, 9, 40)
   text = "bb ".repeat(1000) + "bb a ".repeat(repeats).trim()
   Fs.files["text"] = text.bytes
@@ -142,8 +140,7 @@ test "a file that becomes shorter fails, and one that grows is read as far as it
 fn overwrite(text: [u8]) { io.open_to_write("text").write_at(0, text) }
 
 test "a word that's rewritten between two pieces isn't taken for a keyword" {
-  reserved = search.build(["do", "if"], 1000).with_tokens(samples.tokens_in("if 1\ndo 2"))
-  classifier = Classifier.new(reserved else panic("each has a token"))
+  classifier = Classifier.new(table_with_tokens("if 1\ndo 2"))
   gap = " ".repeat(each(0..3))
   Fs.files["text"] = (gap + "if\n".repeat(100)).bytes
   with Printer = Printed {} {
@@ -193,8 +190,8 @@ fn text_of(version: Version, size: Size) -> List<u8> {
 }
 
 fn changing_table(has_tokens: Bool) -> Table {
-  built = search.build(["do", "if", "while"], 1000)
-  if has_tokens { samples.with_tokens(built) } else { built }
+  built = table_for(["do", "if", "while"])
+  if has_tokens { samples.with_any_tokens(built) } else { built }
 }
 
 fn expect_true_line(reserved: Table, line: Str) {
@@ -283,9 +280,8 @@ Sizes is Meter {
 
 // The most that's printed at once, of a text that has the keyword "a" until its tokens take 100 MB.
 fn largest_batch(token_size: Size, other_keyword_size: Size, is_file: Bool) -> Size {
-  given = samples.tokens_in("a {"T".repeat(token_size)}\n{"k".repeat(other_keyword_size)} 1")
-  reserved = search.build(given.keys(), 1000).with_tokens(given) else panic("each has a token")
-  classifier = Classifier.new(reserved)
+  list = "a {"T".repeat(token_size)}\n{"k".repeat(other_keyword_size)} 1"
+  classifier = Classifier.new(table_with_tokens(list))
   repeats = 100_000_000 / token_size
   text = "a\n".repeat(repeats) + " ".repeat(input.few_pieces << 16)
   if is_file { Fs.files["text"] = text.bytes } else { Stdin.after(1s, text) }

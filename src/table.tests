@@ -35,7 +35,7 @@ test "tokens have to be for just the table's keywords" {
   made = Table.new(by_first_character(), ["do", "if"], 7) else panic("these don't collide")
   expect made.token_of("if") is none
 
-  given = made.with_tokens(samples.tokens_in("if 1\ndo T_DO")) else panic("each has a token")
+  given = samples.with_tokens(made, samples.tokens_in("if 1\ndo T_DO"))
   expect given.token_of("if") == "1" and given.token_of("do") == "T_DO"
   expect made.with_tokens(samples.tokens_in(each("if 1", "if 1\nda 2", "if 1\ndo 2\nfor 3")))
     is none

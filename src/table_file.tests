@@ -1,7 +1,4 @@
-import ./samples { Spellings }
-import ./search
-
-fn table_for(list: [Keyword]) -> Table { search.build(list, 300_000) }
+import ./samples { Spellings, table_for }
 
 // The checksum was worked out by another program's CRC-32.
 const by_hand = `{"positions":[{"offset":-1,"weight":2}],"numbers":{"f":1},"slots":[null,null,"do",null,"if"],"checksum":3889518360}`
@@ -31,8 +28,8 @@ test "a table whose tokens are lost or changed is refused" {
 }
 
 test "a table comes back as it was saved" (spellings: Spellings, extra: List<Keyword>) {
-  built = table_for(Set.of(samples.list_of(spellings) + extra.first_items(4)).keys())
-  source = each(built, samples.with_tokens(built))
+  built = table_for(samples.list_of(spellings) + extra.first_items(4))
+  source = each(built, samples.with_any_tokens(built))
   loaded = decode(encode(source))
   expect loaded.hash == built.hash and loaded.slots == built.slots
   expect loaded.tokens == source.tokens
@@ -40,7 +37,7 @@ test "a table comes back as it was saved" (spellings: Spellings, extra: List<Key
 
 test "a file with any bit flipped is refused" {
   built = table_for(["aa", "ab", "ba", "né", "nè", `"\"`])
-  file = encode(each(built, samples.with_tokens(built)))
+  file = encode(each(built, samples.with_any_tokens(built)))
   for bit in 0..8 * file.size {
     var damaged = copy file.bytes
     damaged[bit / 8] ^= u8(1) << (bit % 8)
