@@ -1,4 +1,5 @@
 // Keyword lists and tables that several modules' tests use.
+import ./classify { Classifier }
 import ./keyword_list { Options }
 import ./keywords { Keyword }
 import ./search
@@ -46,8 +47,13 @@ pub fn tokens_in(list: [u8], case_variants: Bool = false) -> Tokens {
     else panic("it was asked for tokens")
 }
 
+// Small enough that a short text is a large file.
+pub type SmallPieceSize = Int where 1 <= it <= 12
+
 // The list may have repeats.
 pub fn table_for(list: [Keyword]) -> Table { search.build(Set.of(list).keys(), 2_000_000) }
+
+pub fn classifier_for(list: [Keyword]) -> Classifier { Classifier.new(table_for(list)) }
 
 // The list has a keyword and its token on each line.
 pub fn table_with_tokens(list: Str) -> Table {
