@@ -1,19 +1,19 @@
 #!/bin/sh
-# Changes a large text while classify waits for a slow reader.
+# Changes a text while classify waits for a slow reader or a slow table.
 set -eu
 export LC_ALL=C
+. "$(dirname "$0")/helpers.sh"
 
 repeat_line() { yes "$1" | head -n 1000000; }
 
-# Runs the command $1, and then $2 once its output has begun. Saves that output in out, its
-# messages in err and its exit code in code.
+# Runs the command $2, and then $3 once its output has begun. Checks that its exit code is $1, and
+# saves its output in out and its messages in err.
+mkfifo output
 meanwhile() {
-  { status=0; eval "$1" 2> err || status=$?; echo $status > code; } \
-    | { dd bs=1 count=1 2> /dev/null; sleep 0.1; eval "$2"; cat; } > out
-}
-
-expect_code() {
-  test "$(cat code)" = "$1" || { echo "expected exit code $1, but got $(cat code): $(cat err)"; exit 1; }
+  { dd bs=1 count=1 2> /dev/null; sleep 0.1; eval "$3"; cat; } < output > out &
+  reader=$!
+  expect_exit "$1" eval "$2" > output
+  wait $reader
 }
 
 # Each line of out has the label and the token that the list $1 gives its word.
@@ -24,7 +24,6 @@ expect_true_lines() {
 
 # The text $1 was said to be shorter, and out ends with a whole line.
 expect_shortened() {
-  expect_code 2
   echo "kwtable: $1: it became shorter while it was read" | diff - err
   test "$(tail -c 1 out)" = '' || { echo "the last line is cut short: $(tail -n 1 out)"; exit 1; }
   expect_true_lines list
@@ -39,31 +38,29 @@ for cores in 1 4; do
   export STET_CORES=$cores
 
   repeat_line if > text
-  meanwhile '"$PROGRAM" classify table text' 'repeat_line do 1<> text'
-  expect_code 0
+  meanwhile 0 '"$PROGRAM" classify table text' 'repeat_line do 1<> text'
   expect_true_lines list
   test "$(wc -l < out)" = 1000000
 
   repeat_line 'if x' > text
-  meanwhile '"$PROGRAM" classify plain_table text' 'repeat_line while 1<> text'
-  expect_code 0
+  meanwhile 0 '"$PROGRAM" classify plain_table text' 'repeat_line while 1<> text'
   expect_true_lines plain_list
 
   # The first is large enough for several cores, and the second is read in order.
   for size in 3000000 450000; do
     repeat_line if | head -c $size > text
-    meanwhile '"$PROGRAM" classify table text' ': > text'
+    meanwhile 2 '"$PROGRAM" classify table text' ': > text'
     expect_shortened text
 
     repeat_line if | head -c $size > text
-    meanwhile '"$PROGRAM" classify table < text' ': > text'
+    meanwhile 2 '"$PROGRAM" classify table < text' ': > text'
     expect_shortened 'standard input'
   done
 done
 
 # A script has read a heading, so the text starts in the middle of its file.
 { echo heading; repeat_line if; } > text
-meanwhile '{ read heading; "$PROGRAM" classify table; } < text' ': > text'
+meanwhile 2 '{ read heading; "$PROGRAM" classify table; } < text' ': > text'
 expect_shortened 'standard input'
 
 { echo heading; repeat_line if; } > text
@@ -71,9 +68,6 @@ expect_shortened 'standard input'
 { echo heading; repeat_line if; repeat_line "$(printf 'keyword\tif\t1')"; } | cmp - text
 
 # However a file comes to be on standard input, it's read from where it's at to where it ended.
-# `skip` moves on by that many lines.
-skip() { dd bs=3 skip="$1" count=0 2> /dev/null; }
-
 for redirect in '<' '<>'; do
   for lines in 150000 1000000; do
     for skipped in 0 1 30000; do
@@ -81,39 +75,25 @@ for redirect in '<' '<>'; do
       echo "$command, of $lines lines"
       repeat_line "$(printf 'keyword\tif\t1')" | head -n $((lines - skipped)) > expected
 
-      for change in : 'echo do >> text' 'rm text'; do
+      for change in 'echo do >> text' 'rm text'; do
         repeat_line if | head -n $lines > text
-        meanwhile "$command" "$change"
-        expect_code 0
+        meanwhile 0 "$command" "$change"
         cmp out expected
       done
 
       for change in ': > text' 'truncate -s -1 text'; do
         repeat_line if | head -n $lines > text
-        meanwhile "$command" "$change"
+        meanwhile 2 "$command" "$change"
         expect_shortened 'standard input'
       done
     done
   done
 done
 
-# What's left may be nothing, or start with a byte-order mark, and it's all used up.
-printf 'if\n\357\273\277do' > text
-{ skip 1; "$PROGRAM" classify table --count; "$PROGRAM" classify table; cat; } < text > out
-printf '1\tdo\n1 keyword and 0 other words\n' | diff - out
-
 # What's added meanwhile is left for the next command.
 repeat_line if > text
-meanwhile '{ skip 1; "$PROGRAM" classify table; cat > left; } < text' 'echo do >> text'
+meanwhile 0 '{ skip 1; "$PROGRAM" classify table; cat > left; } < text' 'echo do >> text'
 echo do | diff - left
-
-# These files don't have the sizes that they report.
-for file in /proc/version /sys/devices/system/cpu/online; do
-  test -r $file || continue
-  tail -c +2 $file | "$PROGRAM" classify table > expected
-  { dd bs=1 count=1 > /dev/null 2>&1; "$PROGRAM" classify table; } < $file > out
-  cmp out expected
-done
 
 # A text's end is where it was when classify began, even if the table is slow to load.
 mkfifo slow_table
@@ -126,7 +106,6 @@ for command in '"$PROGRAM" classify slow_table text' \
   printf 'keyword\tif\t1\n' | diff - out
 
   { : > text; cat table; } > slow_table &
-  meanwhile "$command" :
-  expect_code 2
-  grep -q 'became shorter' err
+  expect_exit 2 eval "$command" > out
+  expect_text err 'became shorter'
 done

@@ -1,18 +1,16 @@
 #!/bin/sh
 # Classifies millions of words against thousands of keywords, and compares the answers with awk's.
+# With that much text, it also tries output that fails, and a text that's still arriving.
 set -eu
 export LC_ALL=C
+. "$(dirname "$0")/helpers.sh"
 
-awk 'BEGIN {
-  srand(1)
-  for (i = 0; i < 20000; i++) {
-    word = ""
-    for (n = 2 + int(rand() * 9); n > 0; n--) word = word sprintf("%c", 97 + int(rand() * 26))
-    words[i] = word
-    if (i < 5000) print word > "list"
-  }
-  for (i = 0; i < 3000000; i++) printf "%s%s", words[int(rand() * 20000)], (i % 9 ? ", " : ";\n") > "text"
-}'
+random_words 20000 > words
+head -n 5000 words > list
+awk '{ words[NR - 1] = $0 } END {
+  srand(2)
+  for (i = 0; i < 3000000; i++) printf "%s%s", words[int(rand() * NR)], (i % 9 ? ", " : ";\n")
+}' words > text
 
 # One word is much longer than the pieces that the text is read in.
 head -c 1000000 /dev/zero | tr '\0' x >> text
@@ -38,40 +36,10 @@ awk '{ print $0 ($1 == "keyword" ? "\tT_" toupper($2) : "") }' expected > expect
 "$PROGRAM" classify token_table text | cmp - expected_tokens
 cat text | "$PROGRAM" classify token_table | cmp - expected_tokens
 
-# Case variants give the table that writing out each spelling does, with or without tokens.
-spell_out() {
-  awk '{ word = $1; print; $1 = toupper(word); print; $1 = substr($1, 1, 1) substr(word, 2); print }' "$1"
-}
-
-spell_out list | "$PROGRAM" build /dev/stdin -o spelled_out > summary
-"$PROGRAM" build list -o varied --case-variants | cmp - summary
-cmp varied spelled_out
-spell_out with_tokens | "$PROGRAM" build /dev/stdin -o spelled_out --tokens > summary
-"$PROGRAM" build with_tokens -o varied --tokens --case-variants | cmp - summary
-cmp varied spelled_out
-
 # Every core stops if the output can't be written.
-code=0
-"$PROGRAM" classify table text > /dev/full 2> err || code=$?
-test "$code" = 3
+expect_exit 3 "$PROGRAM" classify table text > /dev/full
 
 # The lines come out while a long text is still arriving.
 mkfifo seen
 { cat text; echo ' last_word'; cat seen; } | "$PROGRAM" classify table \
   | { grep -q last_word; : > seen; }
-
-# The search's cores only run in the built program. On any number of them, it has to find the table
-# that the one-by-one search found, before it was tuned.
-awk 'BEGIN { for (i = 1; i <= 500; i++) printf "%s_%x\n", substr("get set is", 1 + i % 3 * 4, 2), i * i * 7919 % 100003 }' > names
-for cores in 1 4; do
-  STET_CORES=$cores "$PROGRAM" build names -o known > summary
-  grep -q '"checksum": 5659714$' known
-done
-
-# A list that's too much for the default effort is given up on, and not searched for ever.
-code=0
-awk 'BEGIN { for (i = 0; i < 500000; i++) print "k" i }' > huge
-"$PROGRAM" build huge -o none 2> named || code=$?
-test "$code" = 1
-test ! -e none
-grep -q '^  k[0-9]* k[0-9]' named

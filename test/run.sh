@@ -1,37 +1,20 @@
 #!/bin/sh
-# Tests the output and exit codes of the built program, $PROGRAM. It runs in an empty folder.
+# Tests the commands' output and exit codes, and what -o does with links, devices and descriptors.
 set -eu
-
-# Runs a command, saves what it prints in the files out and err, and checks its exit code.
-expect_exit() {
-  expected_code=$1
-  shift
-  code=0
-  "$@" > out 2> err || code=$?
-  if [ "$code" != "$expected_code" ]; then
-    echo "$*: expected exit code $expected_code, but got $code: $(cat err)"
-    exit 1
-  fi
-}
-
-expect_text() {
-  grep -qF -- "$2" "$1" || { echo "expected '$2' in $1, but got: $(cat "$1")"; exit 1; }
-}
+. "$(dirname "$0")/helpers.sh"
 
 printf 'do\nfor\nif\nint\n' > words
 expect_exit 1 "$PROGRAM" build words -o table --effort 1
 expect_text err '  for int'
 test ! -e table
 
-expect_exit 0 "$PROGRAM" build words -o table
+expect_exit 0 "$PROGRAM" build words -o table > out
 expect_text table '"int"'
 
-printf 'if iff' | expect_exit 0 "$PROGRAM" classify table
+printf 'if iff' | expect_exit 0 "$PROGRAM" classify table > out
 printf 'keyword\tif\nother\tiff\n' | diff - out
 
-code=0
-"$PROGRAM" classify table words > /dev/full 2> err || code=$?
-test "$code" = 3
+expect_exit 3 "$PROGRAM" classify table words > /dev/full
 expect_text err 'the output is incomplete'
 
 ln -s words link
@@ -43,7 +26,7 @@ sort -r words | "$PROGRAM" build /dev/stdin -o again > out
 cmp table again
 
 # A table that's sent to standard output has nothing else mixed into it.
-expect_exit 0 "$PROGRAM" build words -o /dev/stdout
+expect_exit 0 "$PROGRAM" build words -o /dev/stdout > out
 cmp table out
 expect_text err '4 keywords in'
 
@@ -85,16 +68,16 @@ for command in 'build words' 'emit table'; do
 
   for target in '/dev/stdout >>' '/dev/fd/1 >>' '/dev/stderr 2>>' '/dev/fd/2 2>>'; do
     cp older all.c
-    expect_exit 0 sh -c "\"\$PROGRAM\" $command -o $target all.c"
+    expect_exit 0 sh -c "\"\$PROGRAM\" $command -o $target all.c" > out
     cat older plain | cmp - all.c
   done
 
   # A device isn't a file, and an ordinary link still leads to one that's replaced.
-  expect_exit 0 "$PROGRAM" $command -o /dev/fd/3 3> /dev/null
+  expect_exit 0 "$PROGRAM" $command -o /dev/fd/3 3> /dev/null > out
   ln -sf all.c to_file
-  expect_exit 0 "$PROGRAM" $command -o to_file 3>> all.c
+  expect_exit 0 "$PROGRAM" $command -o to_file 3>> all.c > out
   cmp plain all.c
 done
 
-expect_exit 0 "$PROGRAM" --help
+expect_exit 0 "$PROGRAM" --help > out
 expect_text out usage
