@@ -1,5 +1,6 @@
 #!/bin/sh
 # Tests the commands' output and exit codes, and what -o does with links, devices and descriptors.
+# It also runs README.md's first example.
 set -eu
 . "$(dirname "$0")/helpers.sh"
 
@@ -81,3 +82,12 @@ done
 
 expect_exit 0 "$PROGRAM" --help > out
 expect_text out usage
+
+# README.md's first example runs as it's shown.
+top=$(dirname "$0")/..
+sed -n '/^```console$/,/^```$/p' "$top/README.md" | sed '1d; $d' > shown
+ln -s "$PROGRAM" kwtable
+mkdir samples
+cp "$top/samples/c.txt" samples
+sed -n 's/^\$ //p' shown | sh -e | grep . > out
+grep -v '^\$ ' shown | grep . | diff - out
