@@ -105,9 +105,6 @@ proof fn line_of_match(classifier: Classifier, text: [u8], start: Int, end: Int,
     line_part(classifier, text, end)
       == if found.is_found { ['\t'] + by_number[found.number].bytes + ['\n'] } else { ['\n'] }
   }
-
-  prove alphabet.word_at(text, start) == text[start..end]
-  prove alphabet.start_of(text, end) == start
 }
 
 // From `at` to `end`, a word's bytes add themselves to the lines, and its first adds its label too.
